@@ -1,0 +1,33 @@
+// The captain's routes for sensors.
+import json { Json }
+import server/http { Request, Response, SignedIn }
+import server/verbs { Verbs }
+import ./access
+import ./sensor { Beam, SensorId }
+import ./state { database }
+
+pub fn add_routes(edit router: http.Router<Text>) {
+  router.read("GET /sensors", list)
+  router.write("PUT /sensors/:id", mount)
+}
+
+data SensorView { id: SensorId, beam: Beam }
+data SensorList is Json { sensors: List<SensorView> }
+
+fn list(caller: SignedIn<Text>) -> SensorList {
+  bridge = access.bridge(database.state(), access.viewer_for(caller))
+  views = bridge.sensors.map((id, sensor) => SensorView { id, beam: sensor.beam })
+  SensorList { sensors: views.sorted_by(view => view.id) }
+}
+
+data Mounting is Json { beam: Beam }
+
+fn mount(caller: SignedIn<Text>, request: Request, id: SensorId, mounting: Mounting) -> Response {
+  database.write(request, caller, (state, tx) => {
+    viewer = access.writer_for(tx)
+    var bridge = access.bridge(state, viewer)
+    bridge.mount(id, mounting.beam)
+    access.save_bridge(edit state, viewer, bridge)
+    http.empty(204)
+  })
+}
