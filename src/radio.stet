@@ -1,0 +1,77 @@
+// Which radios hear each other, and so which can be linked and which interfere.
+import server/store
+
+// The address of a sensor or of the gateway.
+pub type Address = Int where 0 <= it <= 255
+
+pub const gateway: Address = 0
+
+// One reading sent over one hop, which takes one slot.
+pub data Transmission { sender: Address, receiver: Address }
+
+// What the radios have said that they hear. A link needs the latest word of both its ends, but one
+// report from either is enough to show interference, since a signal that faded may come back.
+pub type Survey {
+  hears_now: Map<Address, Set<Address>> = Map(),
+  ever_in_range: Set<(Address, Address)> = Set(),
+}
+
+pub Survey is store.Row
+pub Survey is Equal
+
+pub fn Survey.new() -> Survey { Survey {} }
+
+fn pair(a: Address, b: Address) -> (Address, Address) {
+  if a <= b { (a, b) } else { (b, a) }
+}
+
+// Whether either radio has ever heard the other.
+pub fn Survey.in_range(self, a: Address, b: Address) -> Bool { @ever_in_range.has(pair(a, b)) }
+
+fn Survey.hears(self, listener: Address, speaker: Address) -> Bool {
+  @hears_now.get(listener) is some(speakers) and speakers.has(speaker)
+}
+
+pub fn Survey.has_link(self, a: Address, b: Address) -> Bool { @hears(a, b) and @hears(b, a) }
+
+pub fn Survey.heard_by(self, listener: Address) -> List<Address> {
+  speakers = @hears_now.get(listener) else return []
+  speakers.keys().sorted()
+}
+
+pub fn Survey.record(edit self, listener: Address, speakers: [Address]) {
+  // What's reported is known from then on, in both directions.
+  claim every speaker in speakers {
+    @in_range(listener, speaker) and @in_range(speaker, listener)
+  }
+
+  claim every a: Address, b: Address {
+    if (old self).in_range(a, b) { @in_range(a, b) }
+  }
+
+  @hears_now[listener] = Set.of(speakers)
+  for speaker in speakers { @ever_in_range.add(pair(listener, speaker)) }
+}
+
+// Forgets a radio that has been taken off the bridge.
+pub fn Survey.forget(edit self, address: Address) {
+  claim every a: Address, b: Address {
+    if a != address and b != address { @in_range(a, b) == (old self).in_range(a, b) }
+  }
+
+  _ = @hears_now.swap_remove(address)
+  for _, edit speakers in @hears_now { _ = speakers.swap_remove(address) }
+  @ever_in_range.retain(((a, b)) => a != address and b != address)
+}
+
+fn Transmission.involves(self, address: Address) -> Bool {
+  @sender == address or @receiver == address
+}
+
+// A radio does one thing at a time, and can't receive while another sender is in its range.
+pub fn Survey.interfere(self, a: Transmission, b: Transmission) -> Bool {
+  a.involves(b.sender)
+    or a.involves(b.receiver)
+    or @in_range(a.sender, b.receiver)
+    or @in_range(b.sender, a.receiver)
+}
