@@ -12,6 +12,8 @@ import server/private_rows
 import server/saved_state
 import ./access
 import ./accounts
+import ./gateway_keys
+import ./gateway_routes
 import ./sensor_routes
 import ./state { database }
 
@@ -21,6 +23,8 @@ claim never uses private_rows.read_as except [access.viewer_for, access.writer_f
 
 fn add_routes(edit router: http.Router<Text>) {
   accounts.add_routes(edit router)
+  gateway_keys.add_routes(edit router)
+  gateway_routes.add_routes(edit router)
   sensor_routes.add_routes(edit router)
   router.health("/healthz", () => true)
 }

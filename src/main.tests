@@ -1,8 +1,11 @@
 // These tests run the real server on a simulated network, disk and clock.
+import json
 import server/access_test { Customer }
 import server/request_search
 import server/scenarios { Reply, TestClient, anonymous, as_user, day, kill, start, wait }
 import server/two_worlds
+import ./samples { healthy }
+import ./sensor { CheckIn }
 
 fn with_server(scenario: fn()) { scenarios.run(main, scenario) }
 
@@ -13,6 +16,33 @@ fn sign_up(name: Str) -> TestClient {
 fn log_in(name: Str) -> TestClient {
   as_user(name)
     .with_login(anonymous().post("/login", "name={name}&password={name}+password", :form))
+}
+
+data Team { captain: TestClient, gateway: TestClient, key_id: Text }
+
+// Signs up a team, and mounts sensor 1 on the first beam, sensor 2 on the second, and so on.
+fn new_team(name: Str, beams: [Str]) -> Team {
+  captain = sign_up(name)
+  for index, beam in beams {
+    body = json.object().put("beam", beam).finish()
+    expect captain.put("/sensors/{index + 1}", body).status() == 204
+  }
+
+  key = captain.post("/keys", `{"label":"gateway"}`)
+  Team {
+    captain,
+    gateway: as_user("{name}-gateway").with_login(key, "key"),
+    key_id: key.text_at("id"),
+  }
+}
+
+// The gateway hears the sensors that hear it.
+fn Team.check_in(self, reports: [CheckIn]) -> Reply {
+  heard = reports.filter(report => report.hears.has(0)).map(report => report.id)
+  @gateway.post(
+    "/check-ins",
+    json.object().put("gateway_hears", heard).put("sensors", reports).finish(),
+  )
 }
 
 test "a sensor needs an address and a beam's name" with scenarios {
@@ -29,10 +59,62 @@ test "a sensor needs an address and a beam's name" with scenarios {
   })
 }
 
+test "a check-in is shown to the captain, and survives a crash" with scenarios {
+  with_server(() => {
+    team = new_team("ann", ["deck", "leg"])
+    expect team.check_in([healthy(1, [0, 2]), healthy(7, [0])]).json_at("unknown_sensors") == "[7]"
+
+    kill()
+    start([])
+    listed = team.captain.get("/sensors")
+    expect listed.int_at("sensors.size") == 2
+    expect listed.json_at("sensors.0.last_check_in.report") == json.encode(healthy(1, [0, 2]))
+    expect listed.json_at("sensors.0.responding") == "true"
+    expect listed.json_at("sensors.1.responding") == "false"
+  })
+}
+
+test "a batch with a bad report saves nothing" with scenarios {
+  with_server(() => {
+    team = new_team("ann", ["deck", "leg"])
+    (good, other) = (json.encode(healthy(1, [0])), json.encode(healthy(2, [0])))
+    bad_reports = [
+      good,
+      other.replace(`"battery_percent":90`, `"battery_percent":101`),
+      other.replace(`"messages_missed":0`, `"messages_missed":101`),
+      other.replace("[0]", "[256]"),
+    ]
+
+    for bad in bad_reports {
+      body = `{"gateway_hears":[1],"sensors":[` + "{good},{bad}" + `]}`
+      expect team.gateway.post("/check-ins", body).status() == 400
+    }
+
+    expect team.captain.get("/sensors").json_at("sensors.0.last_check_in") == "null"
+  })
+}
+
+test "only a live key can check in, and it can't act as the captain" with scenarios {
+  with_server(() => {
+    team = new_team("ann", ["deck"])
+    expect team.captain.post("/check-ins", `{"gateway_hears":[],"sensors":[]}`).status() == 401
+    expect team.gateway.put("/sensors/1", `{"beam":"leg"}`).status() == 401
+    expect team.captain.get("/keys").text_at("keys.0.id") == team.key_id
+    expect team.captain.delete("/keys/{team.key_id}").status() == 204
+    expect team.check_in([]).status() == 401
+  })
+}
+
 // Creates one team. The next three tests find each route by themselves.
 fn set_up_customer(name: Str) -> Customer {
-  (owner, spare) = (sign_up(name), log_in(name))
-  Customer { people: [owner], leavers: [(spare, spare.new_request("POST", "/logout", ""))] }
+  team = new_team(name, ["{name}-deck", "{name}-leg"])
+  _ = team.check_in([healthy(1, [0, 2]), healthy(2, [1])])
+  spare = log_in(name)
+  Customer {
+    people: [team.captain, team.gateway],
+    refused: [(team.gateway, "/sensors/*"), (team.gateway, "/keys/*")],
+    leavers: [(spare, spare.new_request("POST", "/logout", ""))],
+  }
 }
 
 // This fails if one customer can see or change another's data.

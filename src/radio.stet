@@ -34,11 +34,6 @@ fn Survey.hears(self, listener: Address, speaker: Address) -> Bool {
 
 pub fn Survey.has_link(self, a: Address, b: Address) -> Bool { @hears(a, b) and @hears(b, a) }
 
-pub fn Survey.heard_by(self, listener: Address) -> List<Address> {
-  speakers = @hears_now.get(listener) else return []
-  speakers.keys().sorted()
-}
-
 pub fn Survey.record(edit self, listener: Address, speakers: [Address]) {
   // What's reported is known from then on, in both directions.
   claim every speaker in speakers {

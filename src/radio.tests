@@ -35,6 +35,6 @@ test "forgetting a radio leaves the others as they were" {
   survey.record(1, [3, 2, 3])
   survey.record(2, [1])
   survey.forget(2)
-  expect survey.heard_by(1) == [3] and survey.heard_by(2) == []
+  expect survey.hears(1, 3) and not survey.hears(1, 2) and not survey.hears(2, 1)
   expect survey.in_range(1, 3) and not survey.in_range(1, 2)
 }

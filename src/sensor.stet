@@ -1,4 +1,6 @@
 // One strain sensor, and what's known of its health.
+import json
+import ./radio { Address }
 
 // A sensor's radio address.
 pub type SensorId = Int where 1 <= it <= 255
@@ -10,4 +12,27 @@ fn is_beam_name(name: Str) -> Bool {
   1 <= name.size <= 64 and name.bytes.all(c => c is 'a'..='z' | '0'..='9' | '-' | '_')
 }
 
-pub data Sensor { beam: Beam }
+pub type Percent = Int where 0 <= it <= 100
+
+// What a sensor reports through the gateway.
+pub data CheckIn is json.Json {
+  id: SensorId,
+  boot: u32,  // This changes whenever the sensor restarts.
+  battery_percent: Percent,
+  messages_sent: u32,    // since its last check-in
+  messages_missed: u32,  // those of them that didn't arrive
+  hears: List<Address>,
+} where messages_missed <= messages_sent, "can't have missed more messages than it sent"
+
+// A check-in, and when it reached the service.
+pub data Contact { at: Moment, report: CheckIn }
+
+pub data Sensor { beam: Beam, latest: Contact? = none }
+
+const silent_after = 30s
+
+// A check-in can lie in the future if the clock was set back, and mustn't count until it catches
+// up.
+pub fn Sensor.is_responding(self, now: Moment) -> Bool {
+  @latest is some(contact) and now - silent_after < contact.at < now + silent_after
+}

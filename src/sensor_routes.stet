@@ -3,7 +3,7 @@ import json { Json }
 import server/http { Request, Response, SignedIn }
 import server/verbs { Verbs }
 import ./access
-import ./sensor { Beam, SensorId }
+import ./sensor { Beam, Contact, Sensor, SensorId }
 import ./state { database }
 
 pub fn add_routes(edit router: http.Router<Text>) {
@@ -11,12 +11,24 @@ pub fn add_routes(edit router: http.Router<Text>) {
   router.write("PUT /sensors/:id", mount)
 }
 
-data SensorView { id: SensorId, beam: Beam }
+data SensorView { id: SensorId, beam: Beam, responding: Bool, last_check_in: Contact? }
+SensorView is Json { writes_null = true }
+
+fn view_of(id: SensorId, sensor: Sensor, now: Moment) -> SensorView {
+  SensorView {
+    id,
+    beam: sensor.beam,
+    responding: sensor.is_responding(now),
+    last_check_in: sensor.latest,
+  }
+}
+
 data SensorList is Json { sensors: List<SensorView> }
 
 fn list(caller: SignedIn<Text>) -> SensorList {
   bridge = access.bridge(database.state(), access.viewer_for(caller))
-  views = bridge.sensors.map((id, sensor) => SensorView { id, beam: sensor.beam })
+  now = Clock.now()
+  views = bridge.sensors.map((id, sensor) => view_of(id, sensor, now))
   SensorList { sensors: views.sorted_by(view => view.id) }
 }
 
