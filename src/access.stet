@@ -3,10 +3,12 @@
 //
 // An account is a team, which may do anything with its own rows.
 
+import error
 import server/http
 import server/private_rows { Private, Reader }
 import server/saved_state { Tx }
 import ./bridge { Bridge }
+import ./stage { Stage }
 import ./state { State }
 
 // Who is asking. The field is private, so that handlers can't test a role or read a row themselves.
@@ -26,12 +28,30 @@ pub fn writer_for(tx: Tx) -> Viewer {
   Viewer { reader: private_rows.read_as(tx.user_id) }
 }
 
+pub fn Viewer.team(self) -> Str { @reader.owner }
+
 // A team's bridge is bare until something is saved for it.
 pub fn bridge(state: State, viewer: Viewer) -> Bridge {
-  stored = state.bridges.get(viewer.reader.owner) else return Bridge()
+  stored = state.bridges.get(viewer.team()) else return Bridge()
   stored.read(viewer.reader) else panic("a bridge is stored under its owner's id")
 }
 
 pub fn save_bridge(edit state: State, viewer: Viewer, take changed: Bridge) {
-  state.bridges.put(viewer.reader.owner, Private(viewer.reader.owner, changed))
+  state.bridges.put(viewer.team(), Private(viewer.team(), changed))
+}
+
+// Returns none if the stage is another team's.
+pub fn read_stage(viewer: Viewer, stored: Private<Stage>) -> Stage? {
+  claim if result is not none { stored.owner == viewer.reader.owner }
+
+  stored.read(viewer.reader)
+}
+
+// Another team's stage gets 404, as if it didn't exist.
+pub fn stage(state: State, viewer: Viewer, id: Str) -> Stage {
+  error.found(read_stage(viewer, error.found(state.stages.get((viewer.team(), id)))))
+}
+
+pub fn save_stage(edit state: State, viewer: Viewer, id: Str, take changed: Stage) {
+  state.stages.put((viewer.team(), id), Private(viewer.team(), changed))
 }

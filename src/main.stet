@@ -15,6 +15,7 @@ import ./accounts
 import ./gateway_keys
 import ./gateway_routes
 import ./sensor_routes
+import ./stage_routes
 import ./state { database }
 
 // A saved row can only be read for its team, once they've signed in or in a change that's made for
@@ -26,6 +27,7 @@ fn add_routes(edit router: http.Router<Text>) {
   gateway_keys.add_routes(edit router)
   gateway_routes.add_routes(edit router)
   sensor_routes.add_routes(edit router)
+  stage_routes.add_routes(edit router)
   router.health("/healthz", () => true)
 }
 

@@ -45,6 +45,12 @@ fn Team.check_in(self, reports: [CheckIn]) -> Reply {
   )
 }
 
+// Returns the new stage's path.
+fn Team.add_stage(self, critical_beams: List<Text>) -> Text {
+  body = json.object().put("name", "{@captain.name} midspan").put("critical_beams", critical_beams)
+  "/stages/{@captain.post("/stages", body.finish()).text_at("id")}"
+}
+
 test "a sensor needs an address and a beam's name" with scenarios {
   with_server(() => {
     ann = sign_up("ann")
@@ -105,14 +111,34 @@ test "only a live key can check in, and it can't act as the captain" with scenar
   })
 }
 
+test "stages are listed in the order that they were added, and need a critical beam"
+    with scenarios {
+  with_server(() => {
+    team = new_team("ann", [])
+    (first, _) = (team.add_stage(["deck"]), team.add_stage(["leg"]))
+    expect team.captain.post("/stages", `{"name":"empty","critical_beams":[]}`).status() == 400
+
+    page = team.captain.get("/stages?limit=1")
+    expect page.text_at("stages.0.critical_beams.0") == "deck"
+    expect team.captain.get("/stages?from={page.text_at("next")}")
+        .text_at("stages.0.critical_beams.0")
+      == "leg"
+
+    expect team.captain.delete(first).status() == 204
+    expect team.captain.delete(first).status() == 404
+    expect team.captain.get("/stages").int_at("stages.size") == 1
+  })
+}
+
 // Creates one team. The next three tests find each route by themselves.
 fn set_up_customer(name: Str) -> Customer {
   team = new_team(name, ["{name}-deck", "{name}-leg"])
   _ = team.check_in([healthy(1, [0, 2]), healthy(2, [1])])
+  _ = team.add_stage(["{name}-leg"])
   spare = log_in(name)
   Customer {
     people: [team.captain, team.gateway],
-    refused: [(team.gateway, "/sensors/*"), (team.gateway, "/keys/*")],
+    refused: [(team.gateway, "/sensors/*"), (team.gateway, "/stages/*"), (team.gateway, "/keys/*")],
     leavers: [(spare, spare.new_request("POST", "/logout", ""))],
   }
 }

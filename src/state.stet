@@ -3,27 +3,43 @@ import server/private_rows { Private }
 import server/saved_state { Tx }
 import server/store
 import ./bridge { Bridge }
+import ./stage { Stage }
 
-// An account is a team, and its id is the key of the team's bridge.
-pub type State { pub bridges: store.Table<Text, Private<Bridge>> = store.Table() }
+// An account is a team.
+pub type State {
+  pub bridges: store.Table<Text, Private<Bridge>> = store.Table(),        // by team
+  pub stages: store.Table<(Text, Text), Private<Stage>> = store.Table(),  // by team and id
+}
+
 pub State is store.Tables
 
 pub const database = saved_state.Database<State>.new()
 
 // Deletes a removed team's data. The library calls it as that team.
 pub fn State.remove_member(edit self, edit tx: Tx, _member_id: Str) {
-  State { bridges: _ } = self  // A new table won't compile until it's listed here.
+  State { bridges: _, stages: _ } = self  // A new table won't compile until it's listed here.
   @bridges.remove(tx.user_id)
+  _ = @stages.remove_range(:under(tx.user_id))
 }
 
 pub State is saved_state.Stored {
   keeps_members = true
 
   fn rules(before: State, after: State, edit tx: Tx) {
-    State { bridges } = after  // A new table won't compile until it's listed here.
+    State { bridges, stages } = after  // A new table won't compile until it's listed here.
 
     only_own_bridge = bridges.all_changes(before.bridges, (team, _, _) => team == tx.user_id)
       and bridges.all_new_values(before.bridges, row => row.owner, team => team == tx.user_id)
     tx.guard_rule("a team can change only its own bridge", only_own_bridge)
+
+    only_own_stages = stages.all_changes(before.stages, ((team, _), _, _) => team == tx.user_id)
+      and stages.all_new_values(before.stages, row => row.owner, team => team == tx.user_id)
+    tx.guard_rule("a team can change only its own stages", only_own_stages)
+
+    tx.guard_rule(
+      "a team has at most 10,000 stages",
+      stages.count_under(tx.user_id) <= 10_000,
+      message: "You have too many stages.",
+    )
   }
 }

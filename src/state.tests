@@ -9,9 +9,19 @@ fn is_allowed(before: State, team: Str, make_edit: fn(edit State)) -> Bool {
   tx.broken_rule is none
 }
 
+const midspan = Stage { name: "midspan", critical_beams: ["deck"] }
+
+fn add_stage(edit state: State, team: Str, id: Str) {
+  state.stages.put((team, id), Private(team, midspan))
+}
+
 fn state_of(teams: [Str]) -> State {
   var state = State {}
-  for team in teams { state.bridges.put(team, Private(team, Bridge())) }
+  for team in teams {
+    state.bridges.put(team, Private(team, Bridge()))
+    add_stage(edit state, team, "first")
+  }
+
   state
 }
 
@@ -22,8 +32,27 @@ test "a team can change only its own bridge" {
   expect not is_allowed(before, "bo", state => state.bridges.put("bo", Private("ann", Bridge())))
 }
 
+test "a team can change only its own stages" {
+  before = state_of(["ann"])
+  expect is_allowed(before, "ann", state => state.stages.remove(("ann", "first")))
+  expect not is_allowed(before, "bo", state => state.stages.remove(("ann", "first")))
+  expect not is_allowed(
+    before,
+    "bo",
+    state => state.stages.put(("bo", "1"), Private("ann", midspan)),
+  )
+}
+
+test "a team has at most 10,000 stages" {
+  count = each(10_000, 10_001)
+  allowed =
+    is_allowed(State {}, "ann", state => for i in 0..count { add_stage(edit state, "ann", "{i}") })
+  expect allowed == (count == 10_000)
+}
+
 test "a removed team's data is deleted, and nobody else's is" {
   var state = state_of(["ann", "bo"]), tx = saved_state.fake_tx("ann", Moment.epoch())
   state.remove_member(edit tx, "ann")
   expect state.bridges.all().keys() == ["bo"]
+  expect state.stages.size() == 1 and state.stages.has(("bo", "first"))
 }

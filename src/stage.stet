@@ -1,0 +1,7 @@
+// A loading stage: one weight that goes on the bridge, and the beams that matter most under it.
+import ./sensor { Beam }
+
+pub type StageName = Text where 1 <= it.char_count() <= 200
+pub type CriticalBeams = List<Beam> where 1 <= it.size <= 255
+
+pub data Stage { name: StageName, critical_beams: CriticalBeams, loaded_at: Moment? = none }

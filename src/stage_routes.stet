@@ -1,0 +1,63 @@
+// The captain's routes for loading stages.
+import json { Json }
+import server/http { Created, Reply, Request, Response, SignedIn }
+import server/verbs { Verbs }
+import ./access
+import ./stage { CriticalBeams, Stage, StageName }
+import ./state { database }
+
+pub fn add_routes(edit router: http.Router<Text>) {
+  router.read("GET /stages", list)
+  router.write("POST /stages", create)
+  router.write("DELETE /stages/:id", delete)
+}
+
+data StageView { id: Text, name: Text, critical_beams: CriticalBeams, loaded_at: Moment? }
+StageView is Json { writes_null = true }
+
+fn view_of(id: Str, stage: Stage) -> StageView {
+  StageView {
+    id,
+    name: stage.name,
+    critical_beams: stage.critical_beams,
+    loaded_at: stage.loaded_at,
+  }
+}
+
+data StageList { stages: List<StageView>, next: Text? }
+StageList is Json { writes_null = true }
+
+type PageSize = Int where 1 <= it <= 200
+data Wanted is http.Query { from: Text = "", limit: PageSize = 50 }
+
+fn list(caller: SignedIn<Text>, request: Request, wanted: Wanted) -> StageList {
+  database.read(request, state => {
+    viewer = access.viewer_for(caller)
+    page = state.stages.all()
+      .under(viewer.team())
+      .page(wanted.from, wanted.limit, ((_, id), stored) => {
+        view_of(id, try access.read_stage(viewer, stored))
+      })
+
+    StageList { stages: page.items, next: page.next }
+  })
+}
+
+data NewStage is Json { name: StageName, critical_beams: CriticalBeams }
+
+fn create(caller: SignedIn<Text>, request: Request, new: NewStage) -> Response {
+  database.write(request, caller, (state, tx) => {
+    (id, stage) = (tx.new_id(), Stage { name: new.name, critical_beams: new.critical_beams })
+    access.save_stage(edit state, access.writer_for(tx), id, stage)
+    Created(view_of(id, stage)).respond()
+  })
+}
+
+fn delete(caller: SignedIn<Text>, request: Request, id: Str) -> Response {
+  database.write(request, caller, (state, tx) => {
+    viewer = access.writer_for(tx)
+    _ = access.stage(state, viewer, id)
+    state.stages.remove((viewer.team(), id))
+    http.empty(204)
+  })
+}
