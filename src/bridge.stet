@@ -1,29 +1,69 @@
-// One team's bridge and its sensors.
+// One team's bridge: its sensors, what they hear, and the timetable that they should be running.
 import server/store
 import ./radio { Address, gateway, Survey }
 import ./sensor { Beam, CheckIn, Contact, Sensor, SensorId }
+import ./timetable { Brief, Timetable }
 
 pub type Bridge {
   pub readonly sensors: Map<SensorId, Sensor> = Map(),
   pub readonly survey: Survey = Survey(),
+  pub readonly timetable: Timetable? = none,
 }
+  // This is about all that's known now, and not just when the timetable was made.
+  claim if @timetable is some(current) { current.frame.is_collision_free(@survey) }
 
 pub Bridge is store.Row
 pub Bridge is Equal
 
 pub fn Bridge.new() -> Bridge { Bridge {} }
 
-// Adds a sensor, or moves it to another beam.
-pub fn Bridge.mount(edit self, id: SensorId, beam: Beam) {
-  if @sensors.get(id)?.beam != beam { @sensors[id] = Sensor { beam } }
+// The time of a change, and the id to use if it leads to a new timetable.
+pub data Stamp { now: Moment, new_id: Text }
+
+pub fn Bridge.plan(edit self, brief: Brief, stamp: Stamp) {
+  @timetable = Timetable(stamp.new_id, brief, @sensors, @survey, stamp.now)
 }
 
-// Reports from sensors that aren't mounted are left out.
-pub fn Bridge.check_in(edit self, gateway_hears: [Address], reports: [CheckIn], now: Moment) {
+fn Bridge.replan_if_routed(edit self, id: SensorId, stamp: Stamp) {
+  if @timetable is some(current) and current.routes.has(id) { @plan(current.brief, stamp) }
+}
+
+// Adds a sensor, or moves it to another beam, where it starts afresh.
+pub fn Bridge.mount(edit self, id: SensorId, beam: Beam, stamp: Stamp) {
+  if @sensors.get(id)?.beam == beam { return }
+  @sensors[id] = Sensor { beam }
+  @replan_if_routed(id, stamp)
+}
+
+pub fn Bridge.unmount(edit self, id: SensorId, stamp: Stamp) {
+  _ = @sensors.swap_remove(id)
+  @survey.forget(id)
+  @replan_if_routed(id, stamp)
+}
+
+// Reports from sensors that aren't mounted are left out. If the others show a collision in the
+// timetable, it's replaced at once.
+pub fn Bridge.check_in(edit self, gateway_hears: [Address], reports: [CheckIn], stamp: Stamp) {
+  // Every neighbor that's reported becomes known, and none is forgotten.
+  claim every heard in gateway_hears { @survey.in_range(gateway, heard) }
+  claim every report in reports {
+    if (old @sensors).has(report.id) {
+      every heard in report.hears { @survey.in_range(report.id, heard) }
+    }
+  }
+
+  claim every a: Address, b: Address {
+    if (old @survey).in_range(a, b) { @survey.in_range(a, b) }
+  }
+
   @survey.record(gateway, gateway_hears)
   for report in reports {
     edit sensor = @sensors.get(report.id) else continue
-    sensor.latest = Contact { at: now, report }
+    sensor.latest = Contact { at: stamp.now, report }
     @survey.record(report.id, report.hears)
+  }
+
+  if @timetable is some(current) and current.frame.has_collision(@survey) {
+    @timetable = Timetable(stamp.new_id, current.brief, @sensors, @survey, stamp.now)
   }
 }

@@ -46,6 +46,19 @@ pub fn Frame.new(slot_count: Size) -> Frame {
 
 pub fn Frame.readings(self, sensor: Address) -> Size { @sources.count(source => source == sensor) }
 
+// The survey may know more than it did when the slots were booked.
+pub fn Frame.has_collision(self, survey: Survey) -> Bool {
+  claim result == not @is_collision_free(survey)
+
+  for slot in @slots {
+    for i, hop in slot {
+      if not fits(slot[..i], hop, survey) { return true }
+    }
+  }
+
+  false
+}
+
 // Books a slot for each hop of one more reading, along a route from its sensor to the gateway.
 // Returns false, and books nothing, if they don't all fit.
 pub fn Frame.add_reading(edit self, route: [Address], survey: Survey) -> Bool {

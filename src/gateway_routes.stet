@@ -6,7 +6,7 @@ import server/verbs { Verbs }
 import ./access
 import ./radio { Address }
 import ./sensor { CheckIn, SensorId }
-import ./state { database }
+import ./state { database, stamp }
 
 pub fn add_routes(edit router: http.Router<Text>) {
   router.with(http.Options { caller_kinds: ["key"], max_body: 2 << 20 }, group => {
@@ -26,7 +26,7 @@ fn check_in(caller: SignedIn<Text>, request: Request, batch: Batch) -> Response 
   database.write(request, caller, (state, tx) => {
     viewer = access.writer_for(tx)
     var bridge = access.bridge(state, viewer)
-    bridge.check_in(batch.gateway_hears, batch.sensors, tx.now)
+    bridge.check_in(batch.gateway_hears, batch.sensors, stamp(edit tx))
     access.save_bridge(edit state, viewer, bridge)
     http.json_of(200, Receipt { unknown_sensors: ids.filter(id => not bridge.sensors.has(id)) })
   })

@@ -51,7 +51,7 @@ pub fn Survey.record(edit self, listener: Address, speakers: [Address]) {
 // Forgets a radio that has been taken off the bridge.
 pub fn Survey.forget(edit self, address: Address) {
   claim every a: Address, b: Address {
-    if a != address and b != address { @in_range(a, b) == (old self).in_range(a, b) }
+    @in_range(a, b) == ((old self).in_range(a, b) and a != address and b != address)
   }
 
   _ = @hears_now.swap_remove(address)

@@ -1,4 +1,6 @@
 // Sample values that the tests share.
+import ./bridge { Bridge, Stamp }
+import ./timetable { Brief }
 import ./radio { Address, Survey }
 import ./sensor { CheckIn, SensorId }
 
@@ -23,4 +25,26 @@ pub fn linked(pairs: [(Address, Address)]) -> Survey {
 // Sensors 1 to `count` stand in a line that leads away from the gateway.
 pub fn chain(count: SensorId) -> Survey {
   linked(List.filled_by(count, i => (Address(i), Address(i + 1))))
+}
+
+pub fn at_noon(new_id: Str) -> Stamp { Stamp { now: noon, new_id } }
+
+pub const deck_brief = Brief {
+  stage: "first",
+  critical_beams: ["deck"],
+  slot_count: 40,
+  slot_ms: 5,
+}
+
+// The deck's sensor 2 is relayed by sensor 1, and its sensor 4 by sensor 3. The timetable is "t1".
+pub fn planned_bridge() -> Bridge {
+  var bridge = Bridge()
+  for id in 1..=4 {
+    bridge.mount(id, if id % 2 == 0 { "deck" } else { "leg" }, at_noon("unused"))
+  }
+
+  reports = [healthy(1, [0, 2]), healthy(2, [1]), healthy(3, [0, 4]), healthy(4, [3])]
+  bridge.check_in([1, 3], reports, at_noon("unused"))
+  bridge.plan(deck_brief, at_noon("t1"))
+  bridge
 }

@@ -30,9 +30,22 @@ pub data Contact { at: Moment, report: CheckIn }
 pub data Sensor { beam: Beam, latest: Contact? = none }
 
 const silent_after = 30s
+const min_battery_percent = 20
+const max_missed_percent = 20
 
 // A check-in can lie in the future if the clock was set back, and mustn't count until it catches
 // up.
 pub fn Sensor.is_responding(self, now: Moment) -> Bool {
   @latest is some(contact) and now - silent_after < contact.at < now + silent_after
 }
+
+pub fn Sensor.has_low_battery(self) -> Bool {
+  @latest?.report is some(report) and report.battery_percent < min_battery_percent
+}
+
+pub fn Sensor.misses_too_many(self) -> Bool {
+  @latest?.report is some(report)
+    and Int(report.messages_missed) * 100 > Int(report.messages_sent) * max_missed_percent
+}
+
+pub fn Sensor.is_weak(self) -> Bool { @has_low_battery() or @misses_too_many() }

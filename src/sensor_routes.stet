@@ -4,7 +4,7 @@ import server/http { Request, Response, SignedIn }
 import server/verbs { Verbs }
 import ./access
 import ./sensor { Beam, Contact, Sensor, SensorId }
-import ./state { database }
+import ./state { database, stamp }
 
 pub fn add_routes(edit router: http.Router<Text>) {
   router.read("GET /sensors", list)
@@ -38,7 +38,7 @@ fn mount(caller: SignedIn<Text>, request: Request, id: SensorId, mounting: Mount
   database.write(request, caller, (state, tx) => {
     viewer = access.writer_for(tx)
     var bridge = access.bridge(state, viewer)
-    bridge.mount(id, mounting.beam)
+    bridge.mount(id, mounting.beam, stamp(edit tx))
     access.save_bridge(edit state, viewer, bridge)
     http.empty(204)
   })

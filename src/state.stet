@@ -2,7 +2,7 @@
 import server/private_rows { Private }
 import server/saved_state { Tx }
 import server/store
-import ./bridge { Bridge }
+import ./bridge { Bridge, Stamp }
 import ./stage { Stage }
 
 // An account is a team.
@@ -14,6 +14,8 @@ pub type State {
 pub State is store.Tables
 
 pub const database = saved_state.Database<State>.new()
+
+pub fn stamp(edit tx: Tx) -> Stamp { Stamp { now: tx.now, new_id: tx.new_id() } }
 
 // Deletes a removed team's data. The library calls it as that team.
 pub fn State.remove_member(edit self, edit tx: Tx, _member_id: Str) {

@@ -1,0 +1,48 @@
+// A stage's repeating timetable: the routes, and the frame that carries readings along them.
+import ./frame { Frame }
+import ./radio { Address, Survey }
+import ./routing { Node, Route }
+import ./sensor { Beam, Sensor, SensorId }
+import ./sharing { Rotation }
+import ./stage { CriticalBeams }
+
+pub type SlotCount = Int where 1 <= it <= 1_000
+pub type SlotMs = Int where 1 <= it <= 60_000
+
+// What the captain asked for. It's kept so that the timetable can be made again.
+pub data Brief {
+  stage: Text,
+  critical_beams: CriticalBeams,
+  slot_count: SlotCount,
+  slot_ms: SlotMs,
+}
+
+// `routes` has every sensor that could be reached, even if no slots were left for it.
+pub data Timetable { id: Text, brief: Brief, routes: Map<Address, Route>, frame: Frame }
+
+// Plans for the sensors that are responding. They needn't be zeroed yet, so zeroing one doesn't
+// take a new timetable.
+pub fn Timetable.new(
+  id: Str,
+  brief: Brief,
+  sensors: Map<SensorId, Sensor>,
+  survey: Survey,
+  now: Moment,
+) -> Timetable {
+  claim result.frame.is_collision_free(survey)
+
+  responding = sensors.keys().filter(sensor => sensors[sensor].is_responding(now)).sorted()
+  nodes = responding.map(sensor => Node { address: sensor, is_weak: sensors[sensor].is_weak() })
+  routes = routing.choose_routes(nodes, survey)
+
+  var critical = Map<Beam, Rotation>(), others = Map<Beam, Rotation>()
+  for sensor in responding {
+    route = routes.get(sensor) else continue
+    beam = sensors[sensor].beam
+    edit beams = if brief.critical_beams.has(beam) { critical } else { others }
+    beams.get_or_insert(beam, []).push(route)
+  }
+
+  frame = sharing.fill_frame(brief.slot_count, critical.values(), others.values(), survey)
+  Timetable { id, brief, routes, frame }
+}
