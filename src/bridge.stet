@@ -20,6 +20,9 @@ pub fn Bridge.new() -> Bridge { Bridge {} }
 // The time of a change, and the id to use if it leads to a new timetable.
 pub data Stamp { now: Moment, new_id: Text }
 
+// The stage that the timetable was made for.
+pub fn Bridge.current_stage(self) -> Text? { @timetable?.brief.stage }
+
 pub fn Bridge.plan(edit self, brief: Brief, stamp: Stamp) {
   @timetable = Timetable(stamp.new_id, brief, @sensors, @survey, stamp.now)
 }

@@ -15,7 +15,10 @@ pub fn add_routes(edit router: http.Router<Text>) {
 }
 
 data Batch is Json { gateway_hears: List<Address>, sensors: List<CheckIn> }
-data Receipt is Json { unknown_sensors: List<SensorId> }
+
+// A gateway fetches the timetable when `timetable` isn't the one that it has.
+data Receipt { timetable: Text?, unknown_sensors: List<SensorId> }
+Receipt is Json { writes_null = true }
 
 fn check_in(caller: SignedIn<Text>, request: Request, batch: Batch) -> Response {
   ids = batch.sensors.map(report => report.id)
@@ -27,7 +30,9 @@ fn check_in(caller: SignedIn<Text>, request: Request, batch: Batch) -> Response 
     viewer = access.writer_for(tx)
     var bridge = access.bridge(state, viewer)
     bridge.check_in(batch.gateway_hears, batch.sensors, stamp(edit tx))
+    unknown_sensors = ids.filter(id => not bridge.sensors.has(id))
+    receipt = Receipt { timetable: bridge.timetable?.id, unknown_sensors }
     access.save_bridge(edit state, viewer, bridge)
-    http.json_of(200, Receipt { unknown_sensors: ids.filter(id => not bridge.sensors.has(id)) })
+    http.json_of(200, receipt)
   })
 }

@@ -17,6 +17,7 @@ import ./gateway_routes
 import ./sensor_routes
 import ./stage_routes
 import ./state { database }
+import ./timetable_routes
 
 // A saved row can only be read for its team, once they've signed in or in a change that's made for
 // them. That takes this claim and those in src/access.stet.
@@ -28,6 +29,7 @@ fn add_routes(edit router: http.Router<Text>) {
   gateway_routes.add_routes(edit router)
   sensor_routes.add_routes(edit router)
   stage_routes.add_routes(edit router)
+  timetable_routes.add_routes(edit router)
   router.health("/healthz", () => true)
 }
 

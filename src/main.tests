@@ -130,11 +130,41 @@ test "stages are listed in the order that they were added, and need a critical b
   })
 }
 
+test "the gateway is given each sensor's rate, route and turns" with scenarios {
+  with_server(() => {
+    team = new_team("ann", ["leg", "deck"])
+    expect team.check_in([healthy(1, [0, 2]), healthy(2, [1])]).json_at("timetable") == "null"
+    expect team.gateway.get("/timetable").status() == 404
+
+    stage = team.add_stage(["deck"])
+    expect team.captain.post("{stage}/timetable", `{"slot_count":0}`).status() == 400
+    planned = team.captain.post("{stage}/timetable", `{"slot_count":10,"slot_ms":40}`)
+    expect planned.json_at("sensors.0")
+      == `{"id":1,"route":[1,0],"readings_per_frame":1,"sampling_hz":2.5}`
+    expect planned.json_at("sensors.1")
+      == `{"id":2,"route":[2,1,0],"readings_per_frame":4,"sampling_hz":10}`
+    expect planned.json_at("slots.0") == `[{"sender":2,"receiver":1}]`
+    expect planned.json_at("slots.1") == `[{"sender":1,"receiver":0}]`
+    expect planned.int_at("slots.size") == 10 and planned.int_at("frame_ms") == 400
+
+    kill()
+    start([])
+    expect team.check_in([healthy(1, [0, 2])]).text_at("timetable") == planned.text_at("id")
+    expect team.gateway.get("/timetable").body == planned.body
+    expect team.captain.delete(stage).text_at("error") == "stage_is_current"
+
+    expect team.captain.delete("/sensors/2").status() == 204
+    expect team.captain.delete("/sensors/2").status() == 404
+    expect team.gateway.get("/timetable").int_at("sensors.size") == 1
+  })
+}
+
 // Creates one team. The next three tests find each route by themselves.
 fn set_up_customer(name: Str) -> Customer {
   team = new_team(name, ["{name}-deck", "{name}-leg"])
   _ = team.check_in([healthy(1, [0, 2]), healthy(2, [1])])
-  _ = team.add_stage(["{name}-leg"])
+  _ = team.captain.post("{team.add_stage(["{name}-leg"])}/timetable", `{"slot_count":9}`)
+  _ = team.add_stage(["{name}-deck"])
   spare = log_in(name)
   Customer {
     people: [team.captain, team.gateway],

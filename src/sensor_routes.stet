@@ -1,4 +1,5 @@
 // The captain's routes for sensors.
+import error
 import json { Json }
 import server/http { Request, Response, SignedIn }
 import server/verbs { Verbs }
@@ -9,6 +10,7 @@ import ./state { database, stamp }
 pub fn add_routes(edit router: http.Router<Text>) {
   router.read("GET /sensors", list)
   router.write("PUT /sensors/:id", mount)
+  router.write("DELETE /sensors/:id", unmount)
 }
 
 data SensorView { id: SensorId, beam: Beam, responding: Bool, last_check_in: Contact? }
@@ -39,6 +41,17 @@ fn mount(caller: SignedIn<Text>, request: Request, id: SensorId, mounting: Mount
     viewer = access.writer_for(tx)
     var bridge = access.bridge(state, viewer)
     bridge.mount(id, mounting.beam, stamp(edit tx))
+    access.save_bridge(edit state, viewer, bridge)
+    http.empty(204)
+  })
+}
+
+fn unmount(caller: SignedIn<Text>, request: Request, id: SensorId) -> Response {
+  database.write(request, caller, (state, tx) => {
+    viewer = access.writer_for(tx)
+    var bridge = access.bridge(state, viewer)
+    if not bridge.sensors.has(id) { fail error.not_found() }
+    bridge.unmount(id, stamp(edit tx))
     access.save_bridge(edit state, viewer, bridge)
     http.empty(204)
   })

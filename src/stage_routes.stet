@@ -1,4 +1,5 @@
 // The captain's routes for loading stages.
+import error
 import json { Json }
 import server/http { Created, Reply, Request, Response, SignedIn }
 import server/verbs { Verbs }
@@ -57,6 +58,13 @@ fn delete(caller: SignedIn<Text>, request: Request, id: Str) -> Response {
   database.write(request, caller, (state, tx) => {
     viewer = access.writer_for(tx)
     _ = access.stage(state, viewer, id)
+    if access.bridge(state, viewer).current_stage() == id {
+      fail error.conflict(
+        "the timetable is this stage's, so plan another first",
+        code: "stage_is_current",
+      )
+    }
+
     state.stages.remove((viewer.team(), id))
     http.empty(204)
   })

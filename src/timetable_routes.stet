@@ -1,0 +1,69 @@
+// The captain asks for a stage's timetable, and the gateway fetches it for the sensors.
+import error
+import json { Json }
+import server/http { Created, Reply, Request, Response, SignedIn }
+import server/verbs { Verbs }
+import ./access
+import ./radio { Address, Transmission }
+import ./routing { Route }
+import ./state { database, stamp }
+import ./timetable { Brief, SlotCount, SlotMs, Timetable }
+
+pub fn add_routes(edit router: http.Router<Text>) {
+  router.write("POST /stages/:id/timetable", plan)
+  router.with(
+    http.Options { caller_kinds: ["_", "key"] },
+    group => group.read("GET /timetable", show),
+  )
+}
+
+data Assignment { id: Address, route: Route, readings_per_frame: Int, sampling_hz: F64 }
+
+data TimetableView is Json {
+  id: Text,
+  stage: Text,
+  slot_ms: Int,
+  frame_ms: Int,
+  sensors: List<Assignment>,
+  slots: List<List<Transmission>>,
+}
+
+fn view_of(current: Timetable) -> TimetableView {
+  Timetable { id, brief, routes, frame } = current
+  frame_ms = brief.slot_count * brief.slot_ms
+  sensors = routes.keys().sorted().map(sensor => {
+    readings = frame.readings(sensor)
+    sampling_hz = F64(readings * 1000) / F64(frame_ms)
+    Assignment { id: sensor, route: routes[sensor], readings_per_frame: readings, sampling_hz }
+  })
+
+  TimetableView {
+    id,
+    stage: brief.stage,
+    slot_ms: brief.slot_ms,
+    frame_ms,
+    sensors,
+    slots: frame.slots,
+  }
+}
+
+fn show(caller: SignedIn<Text>, request: Request) -> TimetableView {
+  database.read(request, state => {
+    view_of(error.found(access.bridge(state, access.viewer_for(caller)).timetable))
+  })
+}
+
+data FrameSize is Json { slot_count: SlotCount = 200, slot_ms: SlotMs = 5 }
+
+fn plan(caller: SignedIn<Text>, request: Request, id: Str, size: FrameSize) -> Response {
+  database.write(request, caller, (state, tx) => {
+    viewer = access.writer_for(tx)
+    critical_beams = access.stage(state, viewer, id).critical_beams
+    brief = Brief { stage: id, critical_beams, slot_count: size.slot_count, slot_ms: size.slot_ms }
+    var bridge = access.bridge(state, viewer)
+    bridge.plan(brief, stamp(edit tx))
+    view = view_of(bridge.timetable else panic("a timetable was just planned"))
+    access.save_bridge(edit state, viewer, bridge)
+    Created(view).respond()
+  })
+}
