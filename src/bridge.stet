@@ -62,11 +62,20 @@ pub fn Bridge.check_in(edit self, gateway_hears: [Address], reports: [CheckIn], 
   @survey.record(gateway, gateway_hears)
   for report in reports {
     edit sensor = @sensors.get(report.id) else continue
-    sensor.latest = Contact { at: stamp.now, report }
+    sensor.check_in(report, stamp.now)
     @survey.record(report.id, report.hears)
   }
 
   if @timetable is some(current) and current.frame.has_collision(@survey) {
     @timetable = Timetable(stamp.new_id, current.brief, @sensors, @survey, stamp.now)
   }
+}
+
+// Records that the captain has zeroed a sensor. Returns false if it isn't responding.
+pub fn Bridge.zero(edit self, id: SensorId, now: Moment) -> Bool {
+  require @sensors.has(id)
+
+  if not @sensors[id].is_responding(now) { return false }
+  @sensors[id].is_zeroed = true
+  true
 }

@@ -159,6 +159,30 @@ test "the gateway is given each sensor's rate, route and turns" with scenarios {
   })
 }
 
+test "a zero needs a responding sensor, and lasts until it restarts or moves" with scenarios {
+  with_server(() => {
+    team = new_team("ann", ["deck"])
+    expect team.captain.post("/sensors/2/zero", "").status() == 404
+    expect team.captain.post("/sensors/1/zero", "").text_at("error") == "sensor_silent"
+    _ = team.check_in([healthy(1, [0])])
+    expect team.captain.post("/sensors/1/zero", "").status() == 204
+
+    wait(1h)
+    _ = team.check_in([healthy(1, [0])])
+    _ = team.captain.put("/sensors/1", `{"beam":"deck"}`)
+    expect team.captain.get("/sensors").json_at("sensors.0.zeroed") == "true"
+
+    _ = if each(true, false) {
+      team.check_in([CheckIn { ..healthy(1, [0]), boot: 2 }])
+    } else {
+      team.captain.put("/sensors/1", `{"beam":"leg"}`)
+    }
+
+    _ = team.check_in([healthy(1, [0])])
+    expect team.captain.get("/sensors").json_at("sensors.0.zeroed") == "false"
+  })
+}
+
 // Creates one team. The next three tests find each route by themselves.
 fn set_up_customer(name: Str) -> Customer {
   team = new_team(name, ["{name}-deck", "{name}-leg"])

@@ -27,7 +27,7 @@ pub data CheckIn is json.Json {
 // A check-in, and when it reached the service.
 pub data Contact { at: Moment, report: CheckIn }
 
-pub data Sensor { beam: Beam, latest: Contact? = none }
+pub data Sensor { beam: Beam, latest: Contact? = none, is_zeroed: Bool = false }
 
 const silent_after = 30s
 const min_battery_percent = 20
@@ -37,6 +37,14 @@ const max_missed_percent = 20
 // up.
 pub fn Sensor.is_responding(self, now: Moment) -> Bool {
   @latest is some(contact) and now - silent_after < contact.at < now + silent_after
+}
+
+// A sensor loses its zero when it restarts.
+pub fn Sensor.check_in(edit self, report: CheckIn, now: Moment) {
+  claim @is_zeroed == (old @is_zeroed and (old @latest)?.report.boot == report.boot)
+
+  if @latest?.report.boot != report.boot { @is_zeroed = false }
+  @latest = Contact { at: now, report }
 }
 
 pub fn Sensor.has_low_battery(self) -> Bool {

@@ -11,9 +11,17 @@ pub fn add_routes(edit router: http.Router<Text>) {
   router.read("GET /sensors", list)
   router.write("PUT /sensors/:id", mount)
   router.write("DELETE /sensors/:id", unmount)
+  router.write("POST /sensors/:id/zero", zero)
 }
 
-data SensorView { id: SensorId, beam: Beam, responding: Bool, last_check_in: Contact? }
+data SensorView {
+  id: SensorId,
+  beam: Beam,
+  responding: Bool,
+  zeroed: Bool,
+  last_check_in: Contact?,
+}
+
 SensorView is Json { writes_null = true }
 
 fn view_of(id: SensorId, sensor: Sensor, now: Moment) -> SensorView {
@@ -21,6 +29,7 @@ fn view_of(id: SensorId, sensor: Sensor, now: Moment) -> SensorView {
     id,
     beam: sensor.beam,
     responding: sensor.is_responding(now),
+    zeroed: sensor.is_zeroed,
     last_check_in: sensor.latest,
   }
 }
@@ -52,6 +61,20 @@ fn unmount(caller: SignedIn<Text>, request: Request, id: SensorId) -> Response {
     var bridge = access.bridge(state, viewer)
     if not bridge.sensors.has(id) { fail error.not_found() }
     bridge.unmount(id, stamp(edit tx))
+    access.save_bridge(edit state, viewer, bridge)
+    http.empty(204)
+  })
+}
+
+fn zero(caller: SignedIn<Text>, request: Request, id: SensorId) -> Response {
+  database.write(request, caller, (state, tx) => {
+    viewer = access.writer_for(tx)
+    var bridge = access.bridge(state, viewer)
+    if not bridge.sensors.has(id) { fail error.not_found() }
+    if not bridge.zero(id, tx.now) {
+      fail error.conflict("the sensor has to check in first", code: "sensor_silent")
+    }
+
     access.save_bridge(edit state, viewer, bridge)
     http.empty(204)
   })
