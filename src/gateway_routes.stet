@@ -4,8 +4,7 @@ import json { Json }
 import server/http { Request, Response, SignedIn }
 import server/verbs { Verbs }
 import ./access
-import ./radio { Address }
-import ./sensor { CheckIn, SensorId }
+import ./sensor { CheckIn, Neighbors, SensorId }
 import ./state { database, stamp }
 
 pub fn add_routes(edit router: http.Router<Text>) {
@@ -14,7 +13,7 @@ pub fn add_routes(edit router: http.Router<Text>) {
   })
 }
 
-data Batch is Json { gateway_hears: List<Address>, sensors: List<CheckIn> }
+data Batch is Json { gateway_hears: Neighbors, sensors: List<CheckIn> }
 
 // A gateway fetches the timetable when `timetable` isn't the one that it has.
 data Receipt { timetable: Text?, unknown_sensors: List<SensorId> }

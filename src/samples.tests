@@ -1,5 +1,6 @@
 // Sample values that the tests share.
 import ./bridge { Bridge, Stamp }
+import ./stage { Stage }
 import ./timetable { Brief }
 import ./radio { Address, Survey }
 import ./sensor { CheckIn, SensorId }
@@ -8,6 +9,10 @@ pub const noon = Moment.epoch() + 12h
 
 pub fn healthy(id: SensorId, hears: [Address]) -> CheckIn {
   CheckIn { id, boot: 1, battery_percent: 90, messages_sent: 100, messages_missed: 0, hears }
+}
+
+pub fn running(timetable: Str, id: SensorId, hears: [Address]) -> CheckIn {
+  CheckIn { ..healthy(id, hears), timetable }
 }
 
 // A survey in which the two radios of each pair hear each other.
@@ -46,5 +51,15 @@ pub fn planned_bridge() -> Bridge {
   reports = [healthy(1, [0, 2]), healthy(2, [1]), healthy(3, [0, 4]), healthy(4, [3])]
   bridge.check_in([1, 3], reports, at_noon("unused"))
   bridge.plan(deck_brief, at_noon("t1"))
+  bridge
+}
+
+pub const deck_stage = Stage { name: "midspan", critical_beams: ["deck"] }
+
+// The same bridge, with its deck covered by sensor 2 alone.
+pub fn ready_bridge() -> Bridge {
+  var bridge = planned_bridge()
+  bridge.check_in([1, 3], [running("t1", 1, [0, 2]), running("t1", 2, [1])], at_noon("unused"))
+  expect bridge.zero(2, noon)
   bridge
 }

@@ -13,6 +13,8 @@ fn is_beam_name(name: Str) -> Bool {
 }
 
 pub type Percent = Int where 0 <= it <= 100
+pub type Neighbors = List<Address> where it.size <= 256
+pub type TimetableId = Text where it.size <= 64
 
 // What a sensor reports through the gateway.
 pub data CheckIn is json.Json {
@@ -21,7 +23,8 @@ pub data CheckIn is json.Json {
   battery_percent: Percent,
   messages_sent: u32,    // since its last check-in
   messages_missed: u32,  // those of them that didn't arrive
-  hears: List<Address>,
+  hears: Neighbors,
+  timetable: TimetableId? = none,  // the one that it's running
 } where messages_missed <= messages_sent, "can't have missed more messages than it sent"
 
 // A check-in, and when it reached the service.
@@ -47,6 +50,10 @@ pub fn Sensor.check_in(edit self, report: CheckIn, now: Moment) {
   @latest = Contact { at: now, report }
 }
 
+pub fn Sensor.runs(self, timetable: Str) -> Bool {
+  @latest is some(contact) and contact.report.timetable == timetable
+}
+
 pub fn Sensor.has_low_battery(self) -> Bool {
   @latest?.report is some(report) and report.battery_percent < min_battery_percent
 }
@@ -54,6 +61,12 @@ pub fn Sensor.has_low_battery(self) -> Bool {
 pub fn Sensor.misses_too_many(self) -> Bool {
   @latest?.report is some(report)
     and Int(report.messages_missed) * 100 > Int(report.messages_sent) * max_missed_percent
+}
+
+pub fn Sensor.missed_every_message(self) -> Bool {
+  @latest?.report is some(report)
+    and report.messages_sent > 0
+    and report.messages_missed == report.messages_sent
 }
 
 pub fn Sensor.is_weak(self) -> Bool { @has_low_battery() or @misses_too_many() }

@@ -1,0 +1,109 @@
+// What's wrong with each sensor, and whether the next weight may go on.
+import ./bridge { Bridge }
+import ./radio { Address, gateway }
+import ./sensor { Beam, Sensor, SensorId }
+import ./stage { Stage }
+
+pub type Remedy = zero | replace | replan | wait
+
+// A sensor with a problem that `disqualifies` it doesn't cover its beam.
+pub table Problem       | remedy: Remedy | disqualifies: Bool {
+  silent                | :replace       | true
+  low_battery           | :replace       | false
+  missing_messages      | :replace       | false
+  missed_every_message  | :replace       | true
+  not_zeroed            | :zero          | true
+  no_route              | :replan        | true
+  no_slots              | :replan        | true
+  route_broken          | :replan        | true
+  timetable_unconfirmed | :wait          | true
+}
+
+fn has_problem(
+  bridge: Bridge,
+  id: SensorId,
+  sensor: Sensor,
+  problem: Problem,
+  now: Moment,
+) -> Bool {
+  match problem {
+    :silent => not sensor.is_responding(now)
+    :low_battery => sensor.has_low_battery()
+    :missing_messages => sensor.misses_too_many()
+    :missed_every_message => sensor.missed_every_message()
+    :not_zeroed => not sensor.is_zeroed
+    :no_route => not (bridge.timetable is some(current) and current.routes.has(id))
+    :no_slots => bridge.timetable is some(current)
+      and current.routes.has(id)
+      and current.frame.readings(id) == 0
+    :route_broken => bridge.timetable is some(current)
+      and current.routes.get(id) is some(route)
+      and not is_working(bridge, route, now)
+    :timetable_unconfirmed => bridge.timetable is some(current)
+      and current.routes.get(id) is some(route)
+      and not (sensor.runs(current.id)
+        and all_relays(bridge, route, relay => relay.runs(current.id)))
+  }
+}
+
+fn all_relays(bridge: Bridge, route: [Address], is_fit: fn(Sensor) -> Bool) -> Bool {
+  route[1..].all(
+    address => address == gateway or (bridge.sensors.get(address) is some(relay) and is_fit(relay))
+  )
+}
+
+// Every link of the route is still there, and every relay still passes readings on.
+fn is_working(bridge: Bridge, route: [Address], now: Moment) -> Bool {
+  for i in 1..route.size {
+    if not bridge.survey.has_link(route[i - 1], route[i]) { return false }
+  }
+
+  all_relays(bridge, route, relay => relay.is_responding(now) and not relay.missed_every_message())
+}
+
+pub fn problems(bridge: Bridge, id: SensorId, now: Moment) -> List<Problem> {
+  Problem.all.filter(problem => has_problem(bridge, id, bridge.sensors[id], problem, now))
+}
+
+// The spec's words: a zeroed, responding sensor on the current timetable.
+spec fn is_watched(bridge: Bridge, beam: Beam, now: Moment) -> Bool {
+  any id, sensor in bridge.sensors {
+    sensor.beam == beam
+      and sensor.is_zeroed
+      and sensor.latest is some(contact)
+      and contact.at > now - 30s
+      and bridge.timetable is some(current)
+      and contact.report.timetable == current.id
+      and current.frame.readings(id) > 0
+  }
+}
+
+pub fn is_covered(bridge: Bridge, beam: Beam, now: Moment) -> Bool {
+  claim if result { is_watched(bridge, beam, now) }
+
+  for id, sensor in bridge.sensors {
+    if sensor.beam != beam { continue }
+    if not Problem.all.any(
+      problem => problem.disqualifies and has_problem(bridge, id, sensor, problem, now)
+    ) {
+      return true
+    }
+  }
+
+  false
+}
+
+// This is never stored, since a sensor can fall silent without anything being saved.
+pub fn is_ready(bridge: Bridge, stage_id: Str, stage: Stage, now: Moment) -> Bool {
+  claim if result {
+    bridge.timetable is some(current) and current.brief.stage == stage_id
+  }
+
+  claim if result {
+    every beam in stage.critical_beams { is_watched(bridge, beam, now) }
+  }
+
+  stage.loaded_at is none
+    and bridge.current_stage() == stage_id
+    and stage.critical_beams.all(beam => is_covered(bridge, beam, now))
+}

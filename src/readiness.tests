@@ -1,0 +1,70 @@
+import ./bridge { Stamp }
+import ./samples { at_noon, deck_brief, deck_stage, noon, planned_bridge, ready_bridge, running }
+import ./sensor { CheckIn }
+import ./timetable { Brief }
+
+fn may_load(bridge: Bridge, now: Moment = noon) -> Bool {
+  is_ready(bridge, "first", deck_stage, now)
+}
+
+fn after_report(report: CheckIn, now: Moment = noon) -> Bridge {
+  var bridge = ready_bridge()
+  bridge.check_in([1, 3], [report], Stamp { now, new_id: "t2" })
+  bridge
+}
+
+test "a stage is ready once a sensor is zeroed, and it and its relay run the timetable" {
+  var bridge = planned_bridge()
+  expect problems(bridge, 2, noon) == [:not_zeroed, :timetable_unconfirmed]
+  expect bridge.zero(2, noon) and not may_load(bridge)
+  bridge.check_in([1, 3], [running("t1", 2, [1])], at_noon("unused"))
+  expect problems(bridge, 2, noon) == [:timetable_unconfirmed] and not may_load(bridge)
+  bridge.check_in([1, 3], [running("t1", 1, [0, 2])], at_noon("unused"))
+  expect problems(bridge, 2, noon) == [] and may_load(bridge)
+}
+
+test "every critical beam needs a sensor, on this stage's own timetable" {
+  bridge = ready_bridge()
+  expect not is_ready(bridge, "second", deck_stage, noon)
+  expect not is_ready(
+    bridge,
+    "first",
+    Stage { ..deck_stage, critical_beams: ["deck", each("leg", "bare")] },
+    noon,
+  )
+}
+
+test "a weak sensor is to be replaced, but covers its beam while any message arrives" {
+  weak = after_report(CheckIn { ..running("t1", 2, [1]), battery_percent: 5, messages_missed: 99 })
+  expect problems(weak, 2, noon) == [:low_battery, :missing_messages] and may_load(weak)
+  expect may_load(after_report(CheckIn { ..running("t1", 2, [1]), messages_sent: 0 }))
+  expect not may_load(after_report(CheckIn { ..running("t1", 2, [1]), messages_missed: 100 }))
+}
+
+test "a relay that's cut off, or passes nothing on, breaks the route" {
+  bridge = after_report(each(running("t1", 1, [0]), running("t1", 1, [2]), CheckIn {
+    ..running("t1", 1, [0, 2]),
+    messages_missed: 100,
+  }))
+
+  expect problems(bridge, 2, noon) == [:route_broken] and not may_load(bridge)
+}
+
+test "a silent relay breaks the route" {
+  bridge = after_report(running("t1", 2, [1]), noon + 20s)
+  expect may_load(bridge, noon + 29s)
+  expect problems(bridge, 2, noon + 30s) == [:route_broken] and not may_load(bridge, noon + 30s)
+}
+
+test "a collision takes readiness away until the new timetable is confirmed" {
+  bridge = after_report(running("t1", 1, [0, 2, 3]))
+  expect problems(bridge, 2, noon) == [:timetable_unconfirmed] and not may_load(bridge)
+}
+
+test "a sensor that's left out of the timetable says why" {
+  var bridge = ready_bridge()
+  bridge.plan(Brief { ..deck_brief, slot_count: 1 }, at_noon("t1"))
+  expect problems(bridge, 2, noon) == [:no_slots] and not may_load(bridge)
+  bridge.mount(5, "deck", at_noon("unused"))
+  expect problems(bridge, 5, noon) == [:silent, :not_zeroed, :no_route]
+}
