@@ -52,6 +52,20 @@ pub fn stage(state: State, viewer: Viewer, id: Str) -> Stage {
   error.found(read_stage(viewer, error.found(state.stages.get((viewer.team(), id)))))
 }
 
+// A stage that may still be changed.
+pub fn unloaded_stage(state: State, viewer: Viewer, id: Str) -> Stage {
+  found = stage(state, viewer, id)
+  if found.loaded_at is not none {
+    fail error.conflict("the stage is already loaded", code: "already_loaded")
+  }
+
+  found
+}
+
+pub fn add_stage(edit state: State, viewer: Viewer, id: Str, take new: Stage) {
+  state.stages.insert((viewer.team(), id), Private(viewer.team(), new))
+}
+
 pub fn save_stage(edit state: State, viewer: Viewer, id: Str, take changed: Stage) {
   state.stages.put((viewer.team(), id), Private(viewer.team(), changed))
 }

@@ -14,6 +14,7 @@ import ./access
 import ./accounts
 import ./gateway_keys
 import ./gateway_routes
+import ./loading_routes
 import ./sensor_routes
 import ./stage_routes
 import ./state { database }
@@ -21,7 +22,11 @@ import ./timetable_routes
 
 // A saved row can only be read for its team, once they've signed in or in a change that's made for
 // them. That takes this claim and those in src/access.stet.
-claim never uses private_rows.read_as except [access.viewer_for, access.writer_for]
+claim never uses private_rows.read_as except [
+  access.viewer_for,
+  access.writer_for,
+  state.State.rules,
+]
 
 fn add_routes(edit router: http.Router<Text>) {
   accounts.add_routes(edit router)
@@ -30,6 +35,7 @@ fn add_routes(edit router: http.Router<Text>) {
   sensor_routes.add_routes(edit router)
   stage_routes.add_routes(edit router)
   timetable_routes.add_routes(edit router)
+  loading_routes.add_routes(edit router)
   router.health("/healthz", () => true)
 }
 

@@ -1,10 +1,11 @@
 // These tests run the real server on a simulated network, disk and clock.
 import json
+import tasks
 import server/access_test { Customer }
 import server/request_search
 import server/scenarios { Reply, TestClient, anonymous, as_user, day, kill, start, wait }
 import server/two_worlds
-import ./samples { healthy }
+import ./samples { healthy, running }
 import ./sensor { CheckIn }
 
 fn with_server(scenario: fn()) { scenarios.run(main, scenario) }
@@ -50,6 +51,18 @@ fn Team.add_stage(self, critical_beams: List<Text>) -> Text {
   body = json.object().put("name", "{@captain.name} midspan").put("critical_beams", critical_beams)
   "/stages/{@captain.post("/stages", body.finish()).text_at("id")}"
 }
+
+// Readies a stage for sensor 2's beam, with sensor 1 as its relay, and returns the stage's path.
+fn Team.ready_stage(self, beam: Str) -> Text {
+  stage = @add_stage([beam])
+  _ = @check_in([healthy(1, [0, 2]), healthy(2, [1])])
+  _ = @captain.post("/sensors/2/zero", "")
+  timetable = @captain.post("{stage}/timetable", `{"slot_count":9}`).text_at("id")
+  _ = @check_in([running(timetable, 1, [0, 2]), running(timetable, 2, [1])])
+  stage
+}
+
+fn Team.status(self, stage: Str) -> Text { @captain.get("{stage}/readiness").text_at("status") }
 
 test "a sensor needs an address and a beam's name" with scenarios {
   with_server(() => {
@@ -183,11 +196,88 @@ test "a zero needs a responding sensor, and lasts until it restarts or moves" wi
   })
 }
 
+test "the captain is told what to mend, and then the weight goes on" with scenarios {
+  with_server(() => {
+    team = new_team("ann", ["leg", "deck", "brace"])
+    (first, second) = (team.add_stage(["deck"]), team.add_stage(["deck", "leg"]))
+    _ = team.check_in([CheckIn { ..healthy(1, [0, 2]), battery_percent: 9 }, healthy(2, [1])])
+    expect team.status(first) == "needs_timetable"
+
+    timetable = team.captain.post("{first}/timetable", `{}`).text_at("id")
+    report = team.captain.get("{first}/readiness")
+    expect report.text_at("status") == "not_ready"
+    expect report.json_at("uncovered_beams") == `["deck"]`
+    expect report.json_at("needs_zeroing") == "[1,2,3]"
+    expect report.json_at("needs_replacement") == "[1,3]"
+    expect report.json_at("needs_new_timetable") == "[3]"
+    expect report.json_at("sensors.1")
+      == `{"id":2,"beam":"deck","critical":true,"problems":["not_zeroed","timetable_unconfirmed"]}`
+    expect team.captain.post("{first}/load", "").text_at("error") == "not_ready"
+
+    _ = team.captain.post("/sensors/2/zero", "")
+    _ = team.check_in([running(timetable, 1, [0, 2]), running(timetable, 2, [1])])
+    expect team.status(first) == "ready" and team.status(second) == "needs_timetable"
+    expect team.captain.post("{first}/load", "").status() == 204
+    expect team.captain.post("{second}/load", "").text_at("error") == "not_ready"
+
+    _ = team.captain.post("{second}/timetable", `{}`)
+    expect team.status(first) == "loaded" and team.status(second) == "not_ready"
+    expect team.captain.delete(first).text_at("error") == "already_loaded"
+    expect team.captain.delete("/me").status() == 204
+  })
+}
+
+test "a stage stops being ready when its sensors fall silent" with scenarios {
+  with_server(() => {
+    team = new_team("ann", ["leg", "deck"])
+    stage = team.ready_stage("deck")
+    expect team.status(stage) == "ready"
+    wait(30s)
+    expect team.status(stage) == "not_ready"
+    expect team.captain.post("{stage}/load", "").text_at("error") == "not_ready"
+  })
+}
+
+test "when loads race with a sensor's restart, the weight is recorded at most once" with scenarios {
+  with_server(() => {
+    team = new_team("ann", ["leg", "deck"])
+    stage = team.ready_stage("deck")
+    statuses = simulate(only: [], () => tasks.map_index(3, i => {
+      if i == 1 {
+        return team.check_in([CheckIn { ..healthy(2, [1]), boot: 2 }]).status()
+      }
+
+      team.captain.post("{stage}/load", "").status()
+    }))
+
+    if team.status(stage) == "loaded" {
+      expect statuses.sorted() == [200, 204, 409]
+    } else {
+      expect statuses == [409, 200, 409] and team.status(stage) == "not_ready"
+    }
+  })
+}
+
+test "whatever fails, an acknowledged load is kept and a retry gets the same answer"
+    with scenarios {
+  with_server(() => {
+    team = new_team("ann", ["leg", "deck"])
+    stage = team.ready_stage("deck")
+    captain = team.captain.with_header("idempotency-key", "first weight")
+    reply = simulate(() => captain.post("{stage}/load", ""))
+    if reply.end is :status(204) { expect team.status(stage) == "loaded" }
+
+    // The fault may have outlasted the sensors' check-ins.
+    timetable = team.gateway.get("/timetable").text_at("id")
+    _ = team.check_in([running(timetable, 1, [0, 2]), running(timetable, 2, [1])])
+    expect captain.post("{stage}/load", "").status() == 204 and team.status(stage) == "loaded"
+  })
+}
+
 // Creates one team. The next three tests find each route by themselves.
 fn set_up_customer(name: Str) -> Customer {
   team = new_team(name, ["{name}-deck", "{name}-leg"])
-  _ = team.check_in([healthy(1, [0, 2]), healthy(2, [1])])
-  _ = team.captain.post("{team.add_stage(["{name}-leg"])}/timetable", `{"slot_count":9}`)
+  _ = team.ready_stage("{name}-leg")
   _ = team.add_stage(["{name}-deck"])
   spare = log_in(name)
   Customer {
@@ -219,6 +309,7 @@ test "nobody else can tell that Ann has a sensor" with scenarios {
       outsiders: [bo, anonymous()],
       () => ann.put("/sensors/9", `{"beam":"keel"}`),
     )
+    _ = bo.delete("/stages/{ann.get("/stages").text_at("stages.1.id")}")
   })
 }
 

@@ -2,7 +2,6 @@
 import ./bridge { Bridge }
 import ./radio { Address, gateway }
 import ./sensor { Beam, Sensor, SensorId }
-import ./stage { Stage }
 
 pub type Remedy = zero | replace | replan | wait
 
@@ -94,16 +93,14 @@ pub fn is_covered(bridge: Bridge, beam: Beam, now: Moment) -> Bool {
 }
 
 // This is never stored, since a sensor can fall silent without anything being saved.
-pub fn is_ready(bridge: Bridge, stage_id: Str, stage: Stage, now: Moment) -> Bool {
+pub fn is_ready(bridge: Bridge, stage_id: Str, critical_beams: [Beam], now: Moment) -> Bool {
   claim if result {
     bridge.timetable is some(current) and current.brief.stage == stage_id
   }
 
   claim if result {
-    every beam in stage.critical_beams { is_watched(bridge, beam, now) }
+    every beam in critical_beams { is_watched(bridge, beam, now) }
   }
 
-  stage.loaded_at is none
-    and bridge.current_stage() == stage_id
-    and stage.critical_beams.all(beam => is_covered(bridge, beam, now))
+  bridge.current_stage() == stage_id and critical_beams.all(beam => is_covered(bridge, beam, now))
 }

@@ -1,11 +1,9 @@
 import ./bridge { Stamp }
-import ./samples { at_noon, deck_brief, deck_stage, noon, planned_bridge, ready_bridge, running }
+import ./samples { at_noon, deck_brief, noon, planned_bridge, ready_bridge, running }
 import ./sensor { CheckIn }
 import ./timetable { Brief }
 
-fn may_load(bridge: Bridge, now: Moment = noon) -> Bool {
-  is_ready(bridge, "first", deck_stage, now)
-}
+fn may_load(bridge: Bridge, now: Moment = noon) -> Bool { is_ready(bridge, "first", ["deck"], now) }
 
 fn after_report(report: CheckIn, now: Moment = noon) -> Bridge {
   var bridge = ready_bridge()
@@ -25,13 +23,8 @@ test "a stage is ready once a sensor is zeroed, and it and its relay run the tim
 
 test "every critical beam needs a sensor, on this stage's own timetable" {
   bridge = ready_bridge()
-  expect not is_ready(bridge, "second", deck_stage, noon)
-  expect not is_ready(
-    bridge,
-    "first",
-    Stage { ..deck_stage, critical_beams: ["deck", each("leg", "bare")] },
-    noon,
-  )
+  expect not is_ready(bridge, "second", ["deck"], noon)
+  expect not is_ready(bridge, "first", ["deck", each("leg", "bare")], noon)
 }
 
 test "a weak sensor is to be replaced, but covers its beam while any message arrives" {

@@ -1,6 +1,5 @@
 // Sample values that the tests share.
 import ./bridge { Bridge, Stamp }
-import ./stage { Stage }
 import ./timetable { Brief }
 import ./radio { Address, Survey }
 import ./sensor { CheckIn, SensorId }
@@ -53,8 +52,6 @@ pub fn planned_bridge() -> Bridge {
   bridge.plan(deck_brief, at_noon("t1"))
   bridge
 }
-
-pub const deck_stage = Stage { name: "midspan", critical_beams: ["deck"] }
 
 // The same bridge, with its deck covered by sensor 2 alone.
 pub fn ready_bridge() -> Bridge {

@@ -49,7 +49,7 @@ data NewStage is Json { name: StageName, critical_beams: CriticalBeams }
 fn create(caller: SignedIn<Text>, request: Request, new: NewStage) -> Response {
   database.write(request, caller, (state, tx) => {
     (id, stage) = (tx.new_id(), Stage { name: new.name, critical_beams: new.critical_beams })
-    access.save_stage(edit state, access.writer_for(tx), id, stage)
+    access.add_stage(edit state, access.writer_for(tx), id, stage)
     Created(view_of(id, stage)).respond()
   })
 }
@@ -57,7 +57,7 @@ fn create(caller: SignedIn<Text>, request: Request, new: NewStage) -> Response {
 fn delete(caller: SignedIn<Text>, request: Request, id: Str) -> Response {
   database.write(request, caller, (state, tx) => {
     viewer = access.writer_for(tx)
-    _ = access.stage(state, viewer, id)
+    _ = access.unloaded_stage(state, viewer, id)
     if access.bridge(state, viewer).current_stage() == id {
       fail error.conflict(
         "the timetable is this stage's, so plan another first",

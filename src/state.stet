@@ -3,6 +3,7 @@ import server/private_rows { Private }
 import server/saved_state { Tx }
 import server/store
 import ./bridge { Bridge, Stamp }
+import ./readiness
 import ./stage { Stage }
 
 // An account is a team.
@@ -32,11 +33,33 @@ pub State is saved_state.Stored {
 
     only_own_bridge = bridges.all_changes(before.bridges, (team, _, _) => team == tx.user_id)
       and bridges.all_new_values(before.bridges, row => row.owner, team => team == tx.user_id)
-    tx.guard_rule("a team can change only its own bridge", only_own_bridge)
+    kept_only_own_bridge = tx.keeps_rule("a team can change only its own bridge", only_own_bridge)
+    proved require kept_only_own_bridge
 
     only_own_stages = stages.all_changes(before.stages, ((team, _), _, _) => team == tx.user_id)
       and stages.all_new_values(before.stages, row => row.owner, team => team == tx.user_id)
-    tx.guard_rule("a team can change only its own stages", only_own_stages)
+    kept_only_own_stages = tx.keeps_rule("a team can change only its own stages", only_own_stages)
+    proved require kept_only_own_stages
+
+    reader = private_rows.read_as(tx.user_id)
+    loaded_when_ready = stages.all_changes(before.stages, ((team, id), _, row) => {
+      stored = row else return true
+      stage = stored.read(reader) else return false
+      if stage.loaded_at is none { return true }
+      stored_bridge = bridges.get(team) else return false
+      bridge = stored_bridge.read(reader) else return false
+      readiness.is_ready(bridge, id, stage.critical_beams, tx.now)
+    })
+
+    kept_loaded_when_ready =
+      tx.keeps_rule("a stage is loaded only while it's ready", loaded_when_ready)
+    proved require kept_loaded_when_ready
+
+    loaded_is_final = stages.all_old_rows(before.stages, row => row.read(reader)?.loaded_at is none)
+    has_left = not bridges.has(tx.user_id) and stages.count_under(tx.user_id) == 0
+    kept_loaded_is_final =
+      tx.keeps_rule("a loaded stage is kept until its team leaves", loaded_is_final or has_left)
+    proved require kept_loaded_is_final
 
     tx.guard_rule(
       "a team has at most 10,000 stages",

@@ -1,9 +1,10 @@
 // These tests break each rule in `State.rules` on purpose. The routes never do, so nothing else
 // would notice if a rule were weakened or removed.
+import ./samples { noon, planned_bridge, ready_bridge }
 
 // Returns whether the rules let `team` make this edit to `before`.
 fn is_allowed(before: State, team: Str, make_edit: fn(edit State)) -> Bool {
-  var after = copy before, tx = saved_state.fake_tx(team, Moment.epoch())
+  var after = copy before, tx = saved_state.fake_tx(team, noon)
   make_edit(edit after)
   saved_state.run_rules(before, after, edit tx)
   tx.broken_rule is none
@@ -48,6 +49,27 @@ test "a team has at most 10,000 stages" {
   allowed =
     is_allowed(State {}, "ann", state => for i in 0..count { add_stage(edit state, "ann", "{i}") })
   expect allowed == (count == 10_000)
+}
+
+fn load_first(edit state: State) {
+  state.stages.put(("ann", "first"), Private("ann", Stage { ..midspan, loaded_at: noon }))
+}
+
+test "a stage is loaded only while it's ready" {
+  var before = state_of(["ann"])
+  before.bridges.put("ann", Private("ann", planned_bridge()))
+  expect not is_allowed(before, "ann", load_first)
+  before.bridges.put("ann", Private("ann", ready_bridge()))
+  expect is_allowed(before, "ann", load_first)
+}
+
+test "a loaded stage is kept until its team leaves" {
+  var before = state_of(["ann"])
+  load_first(edit before)
+  expect not is_allowed(before, "ann", state => state.stages.remove(("ann", "first")))
+  expect not is_allowed(before, "ann", state => add_stage(edit state, "ann", "first"))
+  var tx = saved_state.fake_tx("ann", noon)
+  expect is_allowed(before, "ann", state => state.remove_member(edit tx, "ann"))
 }
 
 test "a removed team's data is deleted, and nobody else's is" {

@@ -1,0 +1,89 @@
+// What the captain sees before a weight goes on, and the record that it did.
+import error
+import json { Json }
+import server/http { Request, Response, SignedIn }
+import server/verbs { Verbs }
+import ./access
+import ./bridge { Bridge }
+import ./readiness { Problem, Remedy }
+import ./sensor { Beam, SensorId }
+import ./stage { Stage }
+import ./state { database }
+
+pub fn add_routes(edit router: http.Router<Text>) {
+  router.read("GET /stages/:id/readiness", show)
+  router.write("POST /stages/:id/load", load)
+}
+
+type Status = needs_timetable | not_ready | ready | loaded
+
+fn status_of(bridge: Bridge, id: Str, stage: Stage, now: Moment) -> Status {
+  claim if stage.loaded_at is none {
+    (result is :ready) == readiness.is_ready(bridge, id, stage.critical_beams, now)
+  } else {
+    result is :loaded
+  }
+
+  if stage.loaded_at is not none { return :loaded }
+  if readiness.is_ready(bridge, id, stage.critical_beams, now) { return :ready }
+  if bridge.current_stage() == id { :not_ready } else { :needs_timetable }
+}
+
+data Trouble { id: SensorId, beam: Beam, critical: Bool, problems: List<Problem> }
+
+data Report is Json {
+  status: Status,
+  uncovered_beams: List<Beam>,
+  needs_zeroing: List<SensorId>,
+  needs_replacement: List<SensorId>,
+  needs_new_timetable: List<SensorId>,
+  sensors: List<Trouble>,
+}
+
+fn needing(troubles: [Trouble], remedy: Remedy) -> List<SensorId> {
+  troubles
+    .filter(trouble => trouble.problems.any(problem => problem.remedy == remedy))
+    .map(trouble => trouble.id)
+}
+
+fn report_on(bridge: Bridge, stage_id: Str, stage: Stage, now: Moment) -> Report {
+  var troubles = List<Trouble>()
+  for id in bridge.sensors.keys().sorted() {
+    (beam, problems) = (bridge.sensors[id].beam, readiness.problems(bridge, id, now))
+    if problems.is_empty() { continue }
+    troubles.push(Trouble { id, beam, critical: stage.critical_beams.has(beam), problems })
+  }
+
+  Report {
+    status: status_of(bridge, stage_id, stage, now),
+    uncovered_beams: stage.critical_beams.filter(
+      beam => not readiness.is_covered(bridge, beam, now)
+    ),
+    needs_zeroing: needing(troubles, :zero),
+    needs_replacement: needing(troubles, :replace),
+    needs_new_timetable: needing(troubles, :replan),
+    sensors: troubles,
+  }
+}
+
+fn show(caller: SignedIn<Text>, request: Request, id: Str) -> Report {
+  now = Clock.now()
+  database.read(request, state => {
+    viewer = access.viewer_for(caller)
+    report_on(access.bridge(state, viewer), id, access.stage(state, viewer, id), now)
+  })
+}
+
+// Readiness is tested in the same change, since it may have been lost since the captain looked.
+fn load(caller: SignedIn<Text>, request: Request, id: Str) -> Response {
+  database.write(request, caller, (state, tx) => {
+    viewer = access.writer_for(tx)
+    stage = access.unloaded_stage(state, viewer, id)
+    if not readiness.is_ready(access.bridge(state, viewer), id, stage.critical_beams, tx.now) {
+      fail error.conflict("the stage isn't ready", code: "not_ready")
+    }
+
+    access.save_stage(edit state, viewer, id, Stage { ..stage, loaded_at: tx.now })
+    http.empty(204)
+  })
+}
