@@ -31,11 +31,16 @@ claim never uses private_rows.read_as except [
 fn add_routes(edit router: http.Router<Text>) {
   accounts.add_routes(edit router)
   gateway_keys.add_routes(edit router)
-  gateway_routes.add_routes(edit router)
-  sensor_routes.add_routes(edit router)
   stage_routes.add_routes(edit router)
-  timetable_routes.add_routes(edit router)
   loading_routes.add_routes(edit router)
+
+  // These can make a timetable, which for the longest line of relays nears the usual CPU limit.
+  router.with(http.Options { cpu: 1s }, group => {
+    gateway_routes.add_routes(edit group)
+    sensor_routes.add_routes(edit group)
+    timetable_routes.add_routes(edit group)
+  })
+
   router.health("/healthz", () => true)
 }
 

@@ -1,5 +1,6 @@
-// Runs the built server, with real sockets and files. It starts in an empty folder, with the
-// program's path in PROGRAM, a free port in PORT, and its address in URL.
+// Runs the largest bridges through the built server, from mounting the sensors to loading, and
+// kills it after each one. PROGRAM is the server's path, and URL is where it will listen.
+import error
 import exec
 import json { Json }
 import settings
@@ -8,6 +9,65 @@ import web
 
 data Login is Json { name: Text, password: Text }
 data Joined is Json { token: Text }
+
+data NewKey is Json { key: Text }
+data Saved is Json { id: Text }
+data Readiness is Json { status: Text }
+
+const last_sensor = 255
+
+// Which radios hear each other. The gateway is radio 0.
+type Layout = line | truss | spokes | crowd
+
+fn Layout.hears(self, a: Int, b: Int) -> Bool {
+  gap = (a - b).abs()
+  match self {
+    :line => gap == 1
+    :truss => 1 <= gap <= 8
+    :spokes => gap == 15 or (min(a, b) == 0 and 1 <= gap <= 15)
+    :crowd => gap > 0
+  }
+}
+
+fn Layout.neighbors(self, radio: Int) -> List<Int> {
+  List.filled_by(last_sensor + 1, other => Int(other)).filter(other => @hears(radio, other))
+}
+
+// The longest name that's allowed.
+fn beam_of(sensor: Int) -> Text { sensor.zero_pad(64) }
+
+data CheckIn is Json {
+  id: Int,
+  hears: List<Int>,
+  timetable: Text?,
+  boot: Int = 1,
+  battery_percent: Int = 90,
+  messages_sent: Int = 100,
+  messages_missed: Int = 0,
+}
+
+fn check_in(gateway: web.Client, layout: Layout, timetable: Text?) {
+  reports = List.filled_by(last_sensor, i => CheckIn {
+    id: i + 1,
+    hears: layout.neighbors(i + 1),
+    timetable,
+  })
+
+  batch = json.object().put("gateway_hears", layout.neighbors(0)).put("sensors", reports).finish()
+  _ = timed("check-ins", () => gateway.post("/check-ins", :json(batch)))
+}
+
+fn timed<T: Owned>(label: Str, call: fn() -> T fails error.Error) -> T {
+  began = Clock.monotonic()
+  answer = call()
+  Console.print("  {label}: {(Clock.monotonic() - began).ms()} ms")
+  answer
+}
+
+fn expect_status(captain: web.Client, stage: Str, expected: Str) {
+  status = timed("readiness", () => captain.get_json<Readiness>("/stages/{stage}/readiness")).status
+  if status != expected { panic("the stage is {status}, and should be {expected}") }
+}
 
 // Starts the server, and waits until it says that it's ready.
 fn start() -> exec.Child {
@@ -20,11 +80,55 @@ fn start() -> exec.Child {
 
 fn main() {
   url = settings.url("URL") else panic("URL isn't set")
-  var api = web.Client { site: web.site(url) }, server = start()
-  login = Login { name: "ann", password: "a long password" }
-  token = api.post_json<Joined>("/join", json.encode(login)).token
-  api.auth = web.bearer_from_secret(copy token, url)
-  _ = api.request("/sensors/1", web.Request { method: "PUT", body: :json(`{"beam":"deck"}`) })
+  var server = start()
+  for layout in Layout.all {
+    Console.print(layout.name)
+    var captain = web.Client { site: web.site(url) }
+    login = Login { name: layout.name, password: "a long password" }
+    captain.auth =
+      web.bearer_from_secret(captain.post_json<Joined>("/join", json.encode(login)).token, url)
+    key = captain.post_json<NewKey>("/keys", `{"label":"gateway"}`).key
+    gateway = web.Client { site: web.site(url), auth: web.bearer_from_secret(copy key, url) }
+
+    for sensor in 1..=last_sensor {
+      body = json.object().put("beam", beam_of(sensor)).finish()
+      _ = captain.request("/sensors/{sensor}", web.Request { method: "PUT", body: :json(body) })
+    }
+
+    for sensor in 1..=last_sensor {
+      if sensor % 100 == 1 { check_in(gateway, layout, none) }  // so that none falls silent
+      _ = captain.request("/sensors/{sensor}/zero", web.Request { method: "POST" })
+    }
+
+    // The far end of a line makes the fullest timetable, with 255 hops to each reading.
+    critical =
+      List.filled_by(if layout is :line { 1 } else { last_sensor }, i => beam_of(last_sensor - i))
+    draft = json.object().put("name", "midspan").put("critical_beams", critical).finish()
+    stage = captain.post_json<Saved>("/stages", draft).id
+    timetable = timed(
+      "planning",
+      () => captain.post_json<Saved>("/stages/{stage}/timetable", `{"slot_count":1000}`),
+    )
+
+    _ = exec.stop(server, :kill, 0s)
+    server = timed("restart", () => start())
+    if timed("fetching", () => gateway.get_json<Saved>("/timetable")) != timetable {
+      panic("the timetable is lost")
+    }
+
+    check_in(gateway, layout, timetable.id)
+    expect_status(captain, stage, "ready")
+    _ = timed("loading", () => captain.request("/stages/{stage}/load", web.Request {
+      method: "POST",
+    }))
+
+    expect_status(captain, stage, "loaded")
+
+    // Now every radio hears every other, so a timetable that shares any slot has to be replaced.
+    check_in(gateway, :crowd, timetable.id)
+    is_kept = gateway.get_json<Saved>("/timetable") == timetable
+    if is_kept != (layout is :crowd) { panic("the timetable was wrongly kept or replaced") }
+  }
 
   // On Windows, :term is a kill.
   stopped = exec.stop(server, :term, 10s)
