@@ -28,16 +28,15 @@ fn has_problem(
   match problem {
     :silent => not sensor.is_responding(now)
     :low_battery => sensor.has_low_battery()
-    :missing_messages => sensor.misses_too_many()
-    :missed_every_message => sensor.missed_every_message()
+    // Messages that are lost on a broken route aren't the sensor's fault.
+    :missing_messages => sensor.misses_too_many() and not is_route_broken(bridge, id, now)
+    :missed_every_message => sensor.missed_every_message() and not is_route_broken(bridge, id, now)
     :not_zeroed => not sensor.is_zeroed
     :no_route => not (bridge.timetable is some(current) and current.routes.has(id))
     :no_slots => bridge.timetable is some(current)
       and current.routes.has(id)
       and current.frame.readings(id) == 0
-    :route_broken => bridge.timetable is some(current)
-      and current.routes.get(id) is some(route)
-      and not is_working(bridge, route, now)
+    :route_broken => is_route_broken(bridge, id, now)
     :timetable_unconfirmed => bridge.timetable is some(current)
       and current.routes.get(id) is some(route)
       and not (sensor.runs(current.id)
@@ -51,13 +50,19 @@ fn all_relays(bridge: Bridge, route: [Address], is_fit: fn(Sensor) -> Bool) -> B
   )
 }
 
-// Every link of the route is still there, and every relay still passes readings on.
-fn is_working(bridge: Bridge, route: [Address], now: Moment) -> Bool {
+// Whether the sensor's route has lost a link, or has a relay that no longer passes readings on.
+fn is_route_broken(bridge: Bridge, id: SensorId, now: Moment) -> Bool {
+  current = bridge.timetable else return false
+  route = current.routes.get(id) else return false
   for i in 1..route.size {
-    if not bridge.survey.has_link(route[i - 1], route[i]) { return false }
+    if not bridge.survey.has_link(route[i - 1], route[i]) { return true }
   }
 
-  all_relays(bridge, route, relay => relay.is_responding(now) and not relay.missed_every_message())
+  not all_relays(
+    bridge,
+    route,
+    relay => relay.is_responding(now) and not relay.missed_every_message(),
+  )
 }
 
 pub fn problems(bridge: Bridge, id: SensorId, now: Moment) -> List<Problem> {

@@ -49,6 +49,12 @@ test "a silent relay breaks the route" {
   expect problems(bridge, 2, noon + 30s) == [:route_broken] and not may_load(bridge, noon + 30s)
 }
 
+test "a sensor isn't to be replaced for the messages that its silent relay lost" {
+  bridge = after_report(CheckIn { ..running("t1", 2, [1]), messages_missed: 100 }, noon + 1m)
+  expect problems(bridge, 2, noon + 1m) == [:route_broken] and not may_load(bridge, noon + 1m)
+  expect problems(bridge, 1, noon + 1m) == [:silent, :not_zeroed]
+}
+
 test "a collision takes readiness away until the new timetable is confirmed" {
   bridge = after_report(running("t1", 1, [0, 2, 3]))
   expect problems(bridge, 2, noon) == [:timetable_unconfirmed] and not may_load(bridge)
