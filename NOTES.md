@@ -5,6 +5,7 @@
 - **Who says that a sensor is zeroed, and for how long?** The captain does. A zero lasts from stage to stage, since zeroing under load would hide the strain that's already there. A sensor that's replaced in the middle of a test can still be zeroed, and its offset is left to the team.
 - **Are the thresholds right for the team's radios?** The spec gives none. Silent is 30 seconds without a check-in, a low battery is under 20%, and too many missed messages is over 20%.
 - **How do check-ins travel?** They're taken to go outside the timetable, since a new sensor has no slot yet. Every slot carries one reading over one hop.
+- **Should loading wait until every sensor has the new timetable?** It waits only for one sensor on each critical beam, and its relays. Another that's still on an old timetable could talk over them, and is shown to the captain as `timetable_unconfirmed` or `no_route`.
 
 ## What must always hold
 1. Transmissions that are known to interfere never share a time slot, even if we learn of it after the timetable was made.
@@ -13,3 +14,15 @@
 4. A weight is recorded as loaded only while its stage is ready, and that record never changes.
 5. Critical beams get the most readings.
 6. No team sees or changes another team's test, and a gateway can't act as the captain.
+
+## Other rules
+- A link needs both ends to have heard each other in their latest reports. One report from either end shows interference, which is remembered until one of the two sensors is deleted.
+- A route takes the fewest hops, and a relay with a low battery or too many missed messages counts as three more.
+- Critical beams take readings in turn, and the other beams get one after every fourth round, until a critical beam runs out of room. A beam's sensors share its readings. If no critical beam can be read, the timetable is empty.
+- A timetable includes the sensors that are responding when it's made, whether or not they're zeroed.
+- The service replaces the timetable by itself only when a check-in shows a collision in it, or a sensor on it is moved or deleted. For a new sensor or a broken route, the captain plans again. Every new timetable has to be confirmed again.
+- To replace a sensor with one at the same address, delete it and mount it again, since the new one's `boot` could match the old one's.
+- A report from a sensor that isn't mounted is ignored, and named in the reply. A batch with a bad report, or the same sensor twice, is refused whole.
+- A check-in is dated when it reaches the service, so a gateway mustn't send ones that it has held back.
+- Stages may be planned and loaded in any order. A stage can't be deleted once it's loaded, or while the timetable is its own. A team has at most 10,000.
+- Making a key or deleting the account needs the `password` too, from ten minutes after logging in.
