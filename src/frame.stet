@@ -44,7 +44,11 @@ pub fn Frame.new(slot_count: Size) -> Frame {
   Frame { slots: List.filled(slot_count, List<Transmission>()), sources: [] }
 }
 
-pub fn Frame.readings(self, sensor: Address) -> Size { @sources.count(source => source == sensor) }
+pub fn Frame.readings(self, sensor: Address) -> Size {
+  claim if sensor != gateway { result == sent(@slots, sensor) - received(@slots, sensor) }
+
+  @sources.count(source => source == sensor)
+}
 
 // The survey may know more than it did when the slots were booked.
 pub fn Frame.has_collision(self, survey: Survey) -> Bool {
