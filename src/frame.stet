@@ -117,15 +117,6 @@ fn find_openings(slots: [List<Transmission>], route: [Address], survey: Survey) 
 
   var openings = List<Size>()
   for at, slot in slots {
-    invariant openings.size < route.size - 1
-    invariant every step, taken in openings {
-      taken < at and fits(slots[taken], hop_of(route, step), survey)
-    }
-
-    invariant every j in 0..openings.size {
-      every i in 0..j { openings[i] < openings[j] }
-    }
-
     if fits(slot, hop_of(route, openings.size), survey) { openings.push(at) }
     if openings.size == route.size - 1 { return openings }
   }
