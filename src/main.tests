@@ -1,6 +1,7 @@
 // These tests run the real server on a simulated network, disk and clock.
 import json
 import tasks
+import time
 import server/access_test { Customer }
 import server/request_search
 import server/scenarios { Reply, TestClient, anonymous, as_user, day, kill, start, wait }
@@ -235,6 +236,23 @@ test "a stage stops being ready when its sensors fall silent" with scenarios {
     wait(30s)
     expect team.status(stage) == "not_ready"
     expect team.captain.post("{stage}/load", "").text_at("error") == "not_ready"
+  })
+}
+
+test "a load is listed with the time that it happened, however often it's sent" with scenarios {
+  with_server(() => {
+    team = new_team("ann", ["leg", "deck"])
+    stage = team.ready_stage("deck")
+    wait(10s)
+    expect team.captain.get("/stages").json_at("stages.0.loaded_at") == "null"
+    sent_at = Clock.now()
+    expect team.captain.post("{stage}/load", "").status() == 204
+    answered_at = Clock.now()
+
+    wait(10s)
+    expect team.captain.post("{stage}/load", "").text_at("error") == "already_loaded"
+    loaded_at = time.parse(team.captain.get("/stages").text_at("stages.0.loaded_at"))
+    expect loaded_at is some(at) and sent_at <= at <= answered_at
   })
 }
 

@@ -55,6 +55,14 @@ pub State is saved_state.Stored {
       tx.keeps_rule("a stage is loaded only while it's ready", loaded_when_ready)
     proved require kept_loaded_when_ready
 
+    loaded_now = stages.all_changes(before.stages, (_, _, row) => {
+      loaded_at = row?.read(reader)?.loaded_at else return true
+      loaded_at == tx.now
+    })
+
+    kept_loaded_now = tx.keeps_rule("a load is dated when it's recorded", loaded_now)
+    proved require kept_loaded_now
+
     loaded_is_final = stages.all_old_rows(before.stages, row => row.read(reader)?.loaded_at is none)
     has_left = not bridges.has(tx.user_id) and stages.count_under(tx.user_id) == 0
     kept_loaded_is_final =

@@ -63,6 +63,17 @@ test "a stage is loaded only while it's ready" {
   expect is_allowed(before, "ann", load_first)
 }
 
+test "a load is dated when it's recorded" {
+  var before = state_of(["ann"])
+  before.bridges.put("ann", Private("ann", ready_bridge()))
+  loaded = Stage { ..midspan, loaded_at: each(noon - 1ms, noon + 1ms) }
+  expect not is_allowed(
+    before,
+    "ann",
+    state => state.stages.put(("ann", "first"), Private("ann", loaded)),
+  )
+}
+
 test "a loaded stage is kept until its team leaves" {
   var before = state_of(["ann"])
   load_first(edit before)
