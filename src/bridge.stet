@@ -12,6 +12,9 @@ pub type Bridge {
   // This is about all that's known now, and not just when the timetable was made.
   claim if @timetable is some(current) { current.frame.is_collision_free(@survey) }
 
+  // When the service replaces a timetable by itself, it keeps to what the captain asked for.
+  claim every method except [plan] { @timetable?.brief == (old @timetable)?.brief }
+
 pub Bridge is store.Row
 pub Bridge is Equal
 
@@ -24,6 +27,8 @@ pub data Stamp { now: Moment, new_id: Text }
 pub fn Bridge.current_stage(self) -> Text? { @timetable?.brief.stage }
 
 pub fn Bridge.plan(edit self, brief: Brief, stamp: Stamp) {
+  claim @timetable?.brief == brief
+
   @timetable = Timetable(stamp.new_id, brief, @sensors, @survey, stamp.now)
 }
 

@@ -173,6 +173,46 @@ test "the gateway is given each sensor's rate, route and turns" with scenarios {
   })
 }
 
+// The readings that the gateway is told to take from each sensor, in order of address.
+fn readings_in(timetable: Reply) -> List<Int> {
+  List.filled_by(
+    timetable.int_at("sensors.size"),
+    i => timetable.int_at("sensors.{i}.readings_per_frame"),
+  )
+}
+
+test "each of a stage's critical beams gets its share" with scenarios {
+  with_server(() => {
+    team = new_team("ann", ["deck", "leg", "arch", "brace"])
+    _ = team.check_in(List.filled_by(4, i => healthy(i + 1, [0])))
+    stage = team.add_stage(["arch", "deck", "brace"])
+    expect readings_in(team.captain.post("{stage}/timetable", `{"slot_count":26}`)) == [8, 2, 8, 8]
+  })
+}
+
+test "a timetable that the service replaces keeps what the captain asked for" with scenarios {
+  with_server(() => {
+    team = new_team("ann", ["leg", "deck", "leg", "arch"])
+    reports = [healthy(1, [0, 2]), healthy(2, [1]), healthy(3, [0, 4]), healthy(4, [3])]
+    _ = team.check_in(reports)
+    (stage, size) = (team.add_stage(["deck", "arch"]), `{"slot_count":30,"slot_ms":7}`)
+    first = team.captain.post("{stage}/timetable", size)
+
+    _ = match each("collide", "move", "delete") {
+      "collide" => team.check_in([healthy(1, [0, 2, 3]), healthy(3, [0, 4])])
+      "move" => team.captain.put("/sensors/4", `{"beam":"leg"}`)
+      else => team.captain.delete("/sensors/4")
+    }
+
+    replaced = team.gateway.get("/timetable")
+    expect replaced.text_at("id") != first.text_at("id")
+    expect replaced.int_at("slot_ms") == 7 and replaced.int_at("frame_ms") == 210
+
+    again = team.captain.post("{stage}/timetable", size)
+    expect replaced.body.replace(replaced.text_at("id"), again.text_at("id")) == again.body
+  })
+}
+
 test "a zero needs a responding sensor, and lasts until it restarts or moves" with scenarios {
   with_server(() => {
     team = new_team("ann", ["deck"])

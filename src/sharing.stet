@@ -15,6 +15,7 @@ pub fn fill_frame(
   take others: List<Rotation>,
   survey: Survey,
 ) -> Frame {
+  claim result.slots.size == slot_count
   claim result.is_collision_free(survey)
 
   var frame = Frame(slot_count), rounds = 0
@@ -32,6 +33,7 @@ pub fn fill_frame(
 
 // Gives one more reading to each beam that has room for it, and returns how many did.
 fn add_round(edit frame: Frame, edit beams: List<Rotation>, survey: Survey) -> Int {
+  claim frame.slots.size == (old frame).slots.size
   claim if (old frame).is_collision_free(survey) { frame.is_collision_free(survey) }
 
   var served = 0
@@ -44,6 +46,7 @@ fn add_round(edit frame: Frame, edit beams: List<Rotation>, survey: Survey) -> I
 
 // A sensor whose reading doesn't fit leaves the rotation, since the frame only gets fuller.
 fn add_turn(edit frame: Frame, edit rotation: Rotation, survey: Survey) -> Bool {
+  claim frame.slots.size == (old frame).slots.size
   claim if (old frame).is_collision_free(survey) { frame.is_collision_free(survey) }
 
   while not rotation.is_empty() {

@@ -1,5 +1,5 @@
 // The stored data, and the rules that every change to it follows.
-import server/private_rows { Private }
+import server/private_rows { Private, Reader }
 import server/saved_state { Tx }
 import server/store
 import ./bridge { Bridge, Stamp }
@@ -25,6 +25,14 @@ pub fn State.remove_member(edit self, edit tx: Tx, _member_id: Str) {
   _ = @stages.remove_range(:under(tx.user_id))
 }
 
+// Whether a team's timetable, if it has one, is for one of its stages and just that stage's beams.
+fn State.timetable_matches_stage(self, reader: Reader) -> Bool {
+  stored_bridge = @bridges.get(reader.owner) else return true
+  brief = stored_bridge.read(reader)?.timetable?.brief else return true
+  stored_stage = @stages.get((reader.owner, brief.stage)) else return false
+  stored_stage.read(reader)?.critical_beams == brief.critical_beams
+}
+
 pub State is saved_state.Stored {
   keeps_members = true
 
@@ -42,6 +50,14 @@ pub State is saved_state.Stored {
     proved require kept_only_own_stages
 
     reader = private_rows.read_as(tx.user_id)
+
+    // A proof starts from any rows at all, so the rule is that a match is never lost.
+    planned_for_stage =
+      after.timetable_matches_stage(reader) or not before.timetable_matches_stage(reader)
+    kept_planned_for_stage =
+      tx.keeps_rule("the timetable is planned for its stage's critical beams", planned_for_stage)
+    proved require kept_planned_for_stage
+
     loaded_when_ready = stages.all_changes(before.stages, ((team, id), _, row) => {
       stored = row else return true
       stage = stored.read(reader) else return false

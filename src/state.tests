@@ -51,21 +51,40 @@ test "a team has at most 10,000 stages" {
   expect allowed == (count == 10_000)
 }
 
+fn put_bridge(edit state: State, take bridge: Bridge) {
+  state.bridges.put("ann", Private("ann", bridge))
+}
+
+test "the timetable is planned for its stage's critical beams" {
+  var state = state_of(["ann"])
+  expect is_allowed(state, "ann", after => put_bridge(edit after, planned_bridge()))
+
+  wider = Private("ann", Stage { ..midspan, critical_beams: ["deck", "leg"] })
+  expect not is_allowed(state, "ann", after => {
+    after.stages.put(("ann", "first"), wider)
+    put_bridge(edit after, planned_bridge())
+  })
+
+  put_bridge(edit state, planned_bridge())
+  expect not is_allowed(state, "ann", after => after.stages.put(("ann", "first"), wider))
+  expect not is_allowed(state, "ann", after => after.stages.remove(("ann", "first")))
+}
+
 fn load_first(edit state: State) {
   state.stages.put(("ann", "first"), Private("ann", Stage { ..midspan, loaded_at: noon }))
 }
 
 test "a stage is loaded only while it's ready" {
   var before = state_of(["ann"])
-  before.bridges.put("ann", Private("ann", planned_bridge()))
+  put_bridge(edit before, planned_bridge())
   expect not is_allowed(before, "ann", load_first)
-  before.bridges.put("ann", Private("ann", ready_bridge()))
+  put_bridge(edit before, ready_bridge())
   expect is_allowed(before, "ann", load_first)
 }
 
 test "a load is dated when it's recorded" {
   var before = state_of(["ann"])
-  before.bridges.put("ann", Private("ann", ready_bridge()))
+  put_bridge(edit before, ready_bridge())
   loaded = Stage { ..midspan, loaded_at: each(noon - 1ms, noon + 1ms) }
   expect not is_allowed(
     before,

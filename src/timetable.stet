@@ -29,6 +29,8 @@ pub fn Timetable.new(
   survey: Survey,
   now: Moment,
 ) -> Timetable {
+  claim result.id == id and result.brief == brief
+  claim result.frame.slots.size == brief.slot_count
   claim result.frame.is_collision_free(survey)
 
   responding = sensors.keys().filter(sensor => sensors[sensor].is_responding(now)).sorted()
