@@ -12,6 +12,12 @@ pub type Bridge {
   // This is about all that's known now, and not just when the timetable was made.
   claim if @timetable is some(current) { current.frame.is_collision_free(@survey) }
 
+  claim every method except [unmount] {
+    every a: Address, b: Address {
+      if (old @survey).in_range(a, b) { @survey.in_range(a, b) }
+    }
+  }
+
   // When the service replaces a timetable by itself, it keeps to what the captain asked for.
   claim every method except [plan] { @timetable?.brief == (old @timetable)?.brief }
 
@@ -22,6 +28,10 @@ pub fn Bridge.new() -> Bridge { Bridge {} }
 
 // The time of a change, and the id to use if it leads to a new timetable.
 pub data Stamp { now: Moment, new_id: Text }
+
+pub fn Bridge.has_sensor(self, address: Address) -> Bool {
+  address != gateway and @sensors.has(address)
+}
 
 // The stage that the timetable was made for.
 pub fn Bridge.current_stage(self) -> Text? { @timetable?.brief.stage }
@@ -44,6 +54,11 @@ pub fn Bridge.mount(edit self, id: SensorId, beam: Beam, stamp: Stamp) {
 }
 
 pub fn Bridge.unmount(edit self, id: SensorId, stamp: Stamp) {
+  claim not @sensors.has(id)
+  claim every a: Address, b: Address {
+    @survey.in_range(a, b) == ((old @survey).in_range(a, b) and a != id and b != id)
+  }
+
   _ = @sensors.swap_remove(id)
   @survey.forget(id)
   @replan_if_routed(id, stamp)
@@ -52,16 +67,12 @@ pub fn Bridge.unmount(edit self, id: SensorId, stamp: Stamp) {
 // Reports from sensors that aren't mounted are left out. If the others show a collision in the
 // timetable, it's replaced at once.
 pub fn Bridge.check_in(edit self, gateway_hears: [Address], reports: [CheckIn], stamp: Stamp) {
-  // Every neighbor that's reported becomes known, and none is forgotten.
+  // Every neighbor that's reported becomes known.
   claim every heard in gateway_hears { @survey.in_range(gateway, heard) }
   claim every report in reports {
     if (old @sensors).has(report.id) {
       every heard in report.hears { @survey.in_range(report.id, heard) }
     }
-  }
-
-  claim every a: Address, b: Address {
-    if (old @survey).in_range(a, b) { @survey.in_range(a, b) }
   }
 
   @survey.record(gateway, gateway_hears)

@@ -213,6 +213,26 @@ test "a timetable that the service replaces keeps what the captain asked for" wi
   })
 }
 
+test "a sensor that's moved keeps its interference, and one that's deleted doesn't" with scenarios {
+  with_server(() => {
+    team = new_team("ann", ["leg", "deck", "leg", "arch"])
+    (stage, is_deleted) = (team.add_stage(["deck", "arch"]), each(true, false))
+    _ = team.check_in([healthy(3, [0, 2, 4])])
+    if is_deleted {
+      _ = team.captain.delete("/sensors/2")
+    } else {
+      _ = team.captain.put("/sensors/2", `{"beam":"brace"}`)
+    }
+
+    // Sensor 3 no longer hears sensor 2, so only what's remembered keeps their turns apart.
+    _ = team.captain.put("/sensors/2", `{"beam":"deck"}`)
+    _ = team.check_in([healthy(1, [0, 2]), healthy(2, [1]), healthy(3, [0, 4]), healthy(4, [3])])
+    planned = team.captain.post("{stage}/timetable", `{}`)
+    expect planned.body.contains(`[{"sender":2,"receiver":1},{"sender":4,"receiver":3}`)
+      == is_deleted
+  })
+}
+
 test "a zero needs a responding sensor, and lasts until it restarts or moves" with scenarios {
   with_server(() => {
     team = new_team("ann", ["deck"])

@@ -59,6 +59,13 @@ pub fn Survey.forget(edit self, address: Address) {
   @ever_in_range.retain(((a, b)) => a != address and b != address)
 }
 
+// Whether all the interference in `earlier` is still known, but for that of radios that are gone.
+pub fn Survey.remembers(self, earlier: Survey, is_gone: fn(Address) -> Bool) -> Bool {
+  not earlier.ever_in_range.any(((a, b)) => {
+    not @in_range(a, b) and earlier.in_range(a, b) and not is_gone(a) and not is_gone(b)
+  })
+}
+
 fn Transmission.involves(self, address: Address) -> Bool {
   @sender == address or @receiver == address
 }

@@ -51,6 +51,19 @@ pub State is saved_state.Stored {
 
     reader = private_rows.read_as(tx.user_id)
 
+    remembers_interference = bridges.all_changes(before.bridges, (_, old_row, new_row) => {
+      was = old_row?.read(reader) else return true
+      now = new_row?.read(reader) else return true
+      now.survey.remembers(
+        was.survey,
+        address => was.has_sensor(address) and not now.has_sensor(address),
+      )
+    })
+
+    kept_remembers_interference =
+      tx.keeps_rule("interference is remembered until a sensor is deleted", remembers_interference)
+    proved require kept_remembers_interference
+
     // A proof starts from any rows at all, so the rule is that a match is never lost.
     planned_for_stage =
       after.timetable_matches_stage(reader) or not before.timetable_matches_stage(reader)

@@ -1,6 +1,6 @@
 // These tests break each rule in `State.rules` on purpose. The routes never do, so nothing else
 // would notice if a rule were weakened or removed.
-import ./samples { noon, planned_bridge, ready_bridge }
+import ./samples { at_noon, noon, planned_bridge, ready_bridge }
 
 // Returns whether the rules let `team` make this edit to `before`.
 fn is_allowed(before: State, team: Str, make_edit: fn(edit State)) -> Bool {
@@ -68,6 +68,17 @@ test "the timetable is planned for its stage's critical beams" {
   put_bridge(edit state, planned_bridge())
   expect not is_allowed(state, "ann", after => after.stages.put(("ann", "first"), wider))
   expect not is_allowed(state, "ann", after => after.stages.remove(("ann", "first")))
+}
+
+test "interference is remembered until a sensor is deleted" {
+  var before = state_of(["ann"]), bridge = planned_bridge()
+  put_bridge(edit before, bridge)
+  bridge.unmount(2, at_noon("t2"))
+  expect is_allowed(before, "ann", state => put_bridge(edit state, bridge))
+
+  // A move mustn't be made by deleting the sensor and mounting it again.
+  bridge.mount(2, "arch", at_noon("unused"))
+  expect not is_allowed(before, "ann", state => put_bridge(edit state, bridge))
 }
 
 fn load_first(edit state: State) {
