@@ -18,6 +18,22 @@ pub type Bridge {
     }
   }
 
+  // Only zeroing marks a sensor as zeroed, and the mark doesn't follow it to another beam.
+  claim every method except [zero] {
+    every id, sensor in @sensors {
+      if sensor.is_zeroed {
+        (old @sensors).get(id) is some(was) and was.is_zeroed and was.beam == sensor.beam
+      }
+    }
+  }
+
+  // A sensor is only heard from by checking in.
+  claim every method except [check_in] {
+    every id, sensor in @sensors {
+      sensor.latest is none or sensor.latest == (old @sensors).get(id)?.latest
+    }
+  }
+
   // When the service replaces a timetable by itself, it keeps to what the captain asked for.
   claim every method except [plan] { @timetable?.brief == (old @timetable)?.brief }
 
@@ -48,6 +64,8 @@ fn Bridge.replan_if_routed(edit self, id: SensorId, stamp: Stamp) {
 
 // Adds a sensor, or moves it to another beam, where it starts afresh.
 pub fn Bridge.mount(edit self, id: SensorId, beam: Beam, stamp: Stamp) {
+  claim @sensors.get(id)?.beam == beam
+
   if @sensors.get(id)?.beam == beam { return }
   @sensors[id] = Sensor { beam }
   @replan_if_routed(id, stamp)
@@ -75,8 +93,33 @@ pub fn Bridge.check_in(edit self, gateway_hears: [Address], reports: [CheckIn], 
     }
   }
 
+  // A sensor that reports a restart loses its zero.
+  claim every report in reports {
+    if @sensors.get(report.id) is some(sensor) and sensor.is_zeroed {
+      (old @sensors).get(report.id)?.latest?.report.boot == report.boot
+    }
+  }
+
+  // What's recorded of a sensor is its own report, and the time that it came.
+  claim every id, sensor in @sensors {
+    sensor.latest == (old @sensors).get(id)?.latest
+      or (sensor.latest is some(contact)
+        and contact.at == stamp.now
+        and contact.report.id == id
+        and reports.has(contact.report))
+  }
+
   @survey.record(gateway, gateway_hears)
-  for report in reports {
+  for at, report in reports {
+    invariant every id, sensor in @sensors {
+      if sensor.is_zeroed {
+        sensor.latest?.report.boot == (old @sensors).get(id)?.latest?.report.boot
+          and every done in reports[..at] {
+            done.id != id or sensor.latest?.report.boot == done.boot
+          }
+      }
+    }
+
     edit sensor = @sensors.get(report.id) else continue
     sensor.check_in(report, stamp.now)
     @survey.record(report.id, report.hears)
@@ -90,6 +133,15 @@ pub fn Bridge.check_in(edit self, gateway_hears: [Address], reports: [CheckIn], 
 // Records that the captain has zeroed a sensor. Returns false if it isn't responding.
 pub fn Bridge.zero(edit self, id: SensorId, now: Moment) -> Bool {
   require @sensors.has(id)
+  claim result == (old @sensors)[id].is_responding(now)
+  claim every other: SensorId {
+    @sensors.get(other)
+      == if result and other == id {
+        some(Sensor { ..(old @sensors)[id], is_zeroed: true })
+      } else {
+        (old @sensors).get(other)
+      }
+  }
 
   if not @sensors[id].is_responding(now) { return false }
   @sensors[id].is_zeroed = true

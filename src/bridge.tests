@@ -36,3 +36,13 @@ test "silent sensors aren't planned for" {
   bridge.plan(deck_brief, later)
   expect bridge.current().routes.keys() == [1, 2]
 }
+
+test "zeroing marks one sensor, and the mark outlasts other changes to the bridge" {
+  var bridge = planned_bridge()
+  expect bridge.zero(2, noon) and not bridge.zero(3, noon + 1m)
+  bridge.check_in([1, 3], [healthy(2, [1]), healthy(3, [0, 1, 4])], at_noon("t2"))
+  bridge.mount(1, "arch", at_noon("t3"))
+  bridge.unmount(4, at_noon("t4"))
+  bridge.plan(deck_brief, at_noon("t5"))
+  expect bridge.sensors.keys().filter(id => bridge.sensors[id].is_zeroed) == [2]
+}

@@ -12,6 +12,7 @@ import server/private_rows
 import server/saved_state
 import ./access
 import ./accounts
+import ./bridge
 import ./gateway_keys
 import ./gateway_routes
 import ./loading_routes
@@ -27,6 +28,10 @@ claim never uses private_rows.read_as except [
   access.writer_for,
   state.State.rules,
 ]
+
+// The claims in src/bridge.stet say what these two may do, and this says which routes do it.
+claim never uses bridge.Bridge.zero except [sensor_routes.zero]
+claim never uses bridge.Bridge.check_in except [gateway_routes.check_in]
 
 fn add_routes(edit router: http.Router<Text>) {
   accounts.add_routes(edit router)
