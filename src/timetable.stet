@@ -1,6 +1,6 @@
 // A stage's repeating timetable: the routes, and the frame that carries readings along them.
 import ./frame { Frame }
-import ./radio { Address, Survey }
+import ./radio { Address, gateway, Survey }
 import ./routing { Node, Route }
 import ./sensor { Beam, Sensor, SensorId }
 import ./sharing { Rotation }
@@ -20,6 +20,25 @@ pub data Brief {
 // `routes` has every sensor that could be reached, even if no slots were left for it.
 pub data Timetable { id: Text, brief: Brief, routes: Map<Address, Route>, frame: Frame }
 
+// The sensors that can take part, in order of address.
+fn nodes_of(sensors: Map<SensorId, Sensor>, now: Moment) -> List<Node> {
+  claim every id, sensor in sensors {
+    if sensor.is_responding(now) { result.any(node => node.address == id) }
+  }
+
+  claim every node in result {
+    node.address != gateway
+      and sensors.get(node.address) is some(sensor)
+      and sensor.is_responding(now)
+      and sensor.latest?.report is some(report)
+      and node.is_weak
+        == (report.battery_percent < 20 or 5 * report.messages_missed > report.messages_sent)
+  }
+
+  responding = sensors.keys().filter(sensor => sensors[sensor].is_responding(now)).sorted()
+  responding.map(sensor => Node { address: sensor, is_weak: sensors[sensor].is_weak() })
+}
+
 // Plans for the sensors that are responding. They needn't be zeroed yet, so zeroing one doesn't
 // take a new timetable.
 pub fn Timetable.new(
@@ -32,15 +51,16 @@ pub fn Timetable.new(
   claim result.id == id and result.brief == brief
   claim result.frame.slots.size == brief.slot_count
   claim result.frame.is_collision_free(survey)
+  claim routing.is_tree(result.routes)
+  claim routing.are_cheapest(result.routes, nodes_of(sensors, now), survey)
 
-  responding = sensors.keys().filter(sensor => sensors[sensor].is_responding(now)).sorted()
-  nodes = responding.map(sensor => Node { address: sensor, is_weak: sensors[sensor].is_weak() })
+  nodes = nodes_of(sensors, now)
   routes = routing.choose_routes(nodes, survey)
 
   var critical = Map<Beam, Rotation>(), others = Map<Beam, Rotation>()
-  for sensor in responding {
-    route = routes.get(sensor) else continue
-    beam = sensors[sensor].beam
+  for node in nodes {
+    route = routes.get(node.address) else continue
+    beam = sensors[node.address].beam
     edit beams = if brief.critical_beams.has(beam) { critical } else { others }
     beams.get_or_insert(beam, []).push(route)
   }

@@ -1,5 +1,22 @@
-import ./samples { healthy, linked, noon }
-import ./sensor { Contact }
+import ./samples { deck_brief, healthy, linked, noon }
+import ./sensor { CheckIn, Contact }
+
+// Sensor 3 can reach the gateway through sensor 1 or, by one more hop, through sensors 4 and 2.
+fn route_when_relay_reports(report: CheckIn) -> Route {
+  sensors = Map.of([report, healthy(2, []), healthy(3, []), healthy(4, [])], latest => {
+    (latest.id, Sensor { beam: "deck", latest: Contact { at: noon, report: latest } })
+  })
+
+  survey = linked([(0, 1), (1, 3), (0, 2), (2, 4), (4, 3)])
+  Timetable("t1", deck_brief, sensors, survey, noon).routes[3]
+}
+
+test route_when_relay_reports {
+  CheckIn { ..healthy(1, []), battery_percent: 20, messages_missed: 20 } => [3, 1, 0]
+  CheckIn { ..healthy(1, []), battery_percent: 19 }                      => [3, 4, 2, 0]
+  CheckIn { ..healthy(1, []), messages_missed: 21 }                      => [3, 4, 2, 0]
+  CheckIn { ..healthy(1, []), messages_missed: 100 }                     => [3, 4, 2, 0]
+}
 
 type Few = Address where it <= 8
 type Part = deck | arch | leg | brace
