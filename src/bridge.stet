@@ -34,6 +34,13 @@ pub type Bridge {
     }
   }
 
+  // No change leaves a timetable that loses readings.
+  claim every method {
+    if @timetable is some(current) {
+      current.delivers_every_reading() or identical(@timetable, old @timetable)
+    }
+  }
+
   // When the service replaces a timetable by itself, it keeps to what the captain asked for.
   claim every method except [plan] { @timetable?.brief == (old @timetable)?.brief }
 

@@ -1,6 +1,9 @@
 // One repetition of a timetable: who speaks to whom in each slot.
+part proofs/frame
+
 import server/store
 import ./radio { Address, gateway, Survey, Transmission }
+import ./routing { Route }
 
 pub type Frame {
   pub readonly slots: List<List<Transmission>>,
@@ -40,6 +43,28 @@ pub spec fn Frame.is_collision_free(self, survey: Survey) -> Bool {
   every slot in @slots { is_clear(slot, survey) }
 }
 
+// Whatever a relay receives from any slot on, it has as many later slots to send in. So no reading
+// is left waiting when the frame ends. This isn't a claim on the type, which would be tested each
+// time that a frame is read from disk.
+pub spec fn Frame.forwards_in_time(self) -> Bool {
+  every relay in 1..256 {
+    every from in 0..@slots.size {
+      received(@slots[from..], relay) <= sent(@slots[from + 1..], relay)
+    }
+  }
+}
+
+// Every transmission goes to the next radio on its sender's route.
+pub spec fn Frame.follows(self, routes: Map<Address, Route>) -> Bool {
+  every slot in @slots {
+    every hop in slot { is_first_hop(hop, routes) }
+  }
+}
+
+spec fn is_first_hop(hop: Transmission, routes: Map<Address, Route>) -> Bool {
+  routes.get(hop.sender) is some(route) and route.get(1) == hop.receiver
+}
+
 pub fn Frame.new(slot_count: Size) -> Frame {
   Frame { slots: List.filled(slot_count, List<Transmission>()), sources: [] }
 }
@@ -68,6 +93,12 @@ pub fn Frame.has_collision(self, survey: Survey) -> Bool {
 pub fn Frame.add_reading(edit self, route: [Address], survey: Survey) -> Bool {
   require route.size >= 2 and route[route.size - 1] == gateway
   claim if (old self).is_collision_free(survey) { @is_collision_free(survey) }
+  claim if (old self).forwards_in_time() { @forwards_in_time() }
+  claim every routes: Map<Address, Route> {
+    if (old self).follows(routes) and routing.is_tree(routes) and routes.get(route[0]) == route {
+      @follows(routes)
+    }
+  }
 
   openings = find_openings(@slots, route, survey) else return false
   @sources.push(route[0])
@@ -87,7 +118,32 @@ pub fn Frame.add_reading(edit self, route: [Address], survey: Survey) -> Bool {
         == received(@slots, sensor) + @sources.count(source => source == sensor)
     }
 
+    invariant every routes: Map<Address, Route> {
+      if (old self).follows(routes) and routing.is_tree(routes) and routes.get(route[0]) == route {
+        routing.is_chosen(route[step..], routes) and every slot in @slots {
+          every hop in slot { is_first_hop(hop, routes) }
+        }
+      }
+    }
+
+    // Only the radio that holds the reading is still owed a slot for it.
+    invariant if (old self).forwards_in_time() {
+      every relay in 1..256 {
+        every from in 0..@slots.size {
+          received(@slots[from..], relay)
+            <= sent(@slots[from + 1..], relay)
+              + (if step > 0 and route[step] == relay and from <= openings[step - 1] {
+                1
+              } else {
+                0
+              })
+        }
+      }
+    }
+
+    spec earlier = @slots
     @slots[at].push(hop_of(route, step))
+    proof one_more_hop(earlier, @slots, at, hop_of(route, step))
   }
 
   true

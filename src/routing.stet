@@ -25,7 +25,7 @@ pub spec fn is_tree(routes: Map<Address, Route>) -> Bool {
   }
 }
 
-spec fn is_chosen(path: [Address], routes: Map<Address, Route>) -> Bool {
+pub spec fn is_chosen(path: [Address], routes: Map<Address, Route>) -> Bool {
   path.size >= 1
     and if path[0] == gateway {
       path.size == 1

@@ -20,6 +20,11 @@ pub data Brief {
 // `routes` has every sensor that could be reached, even if no slots were left for it.
 pub data Timetable { id: Text, brief: Brief, routes: Map<Address, Route>, frame: Frame }
 
+// Each reading travels along the route that's given for it, and arrives before the frame ends.
+pub spec fn Timetable.delivers_every_reading(self) -> Bool {
+  routing.is_tree(@routes) and @frame.follows(@routes) and @frame.forwards_in_time()
+}
+
 // The sensors that can take part, in order of address.
 fn nodes_of(sensors: Map<SensorId, Sensor>, now: Moment) -> List<Node> {
   claim every id, sensor in sensors {
@@ -51,7 +56,7 @@ pub fn Timetable.new(
   claim result.id == id and result.brief == brief
   claim result.frame.slots.size == brief.slot_count
   claim result.frame.is_collision_free(survey)
-  claim routing.is_tree(result.routes)
+  claim result.delivers_every_reading()
   claim routing.are_cheapest(result.routes, nodes_of(sensors, now), survey)
 
   nodes = nodes_of(sensors, now)
@@ -65,6 +70,12 @@ pub fn Timetable.new(
     beams.get_or_insert(beam, []).push(route)
   }
 
-  frame = sharing.fill_frame(brief.slot_count, critical.values(), others.values(), survey)
+  frame = sharing.fill_frame(
+    brief.slot_count,
+    critical.values(),
+    others.values(),
+    survey,
+    proof_only(routes),
+  )
   Timetable { id, brief, routes, frame }
 }
