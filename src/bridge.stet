@@ -34,10 +34,15 @@ pub type Bridge {
     }
   }
 
-  // No change leaves a timetable that loses readings.
+  // A change either makes a good timetable, or keeps the old one and leaves its sensors in place.
   claim every method {
     if @timetable is some(current) {
-      current.delivers_every_reading() or identical(@timetable, old @timetable)
+      (current.delivers_every_reading() and current.favors_critical_beams(@sensors))
+        or (identical(@timetable, old @timetable) and every id: SensorId {
+          if current.routes.has(id) and (old @sensors).get(id) is some(was) {
+            @sensors.get(id)?.beam == was.beam
+          }
+        })
     }
   }
 

@@ -92,6 +92,12 @@ pub fn Frame.has_collision(self, survey: Survey) -> Bool {
 // Returns false, and books nothing, if they don't all fit.
 pub fn Frame.add_reading(edit self, route: [Address], survey: Survey) -> Bool {
   require route.size >= 2 and route[route.size - 1] == gateway
+  claim every sensor: Address {
+    @readings(sensor)
+      == (old self).readings(sensor) + (if result and sensor == route[0] { 1 } else { 0 })
+  }
+
+  claim result or identical(self, old self)
   claim if (old self).is_collision_free(survey) { @is_collision_free(survey) }
   claim if (old self).forwards_in_time() { @forwards_in_time() }
   claim every routes: Map<Address, Route> {

@@ -3,6 +3,11 @@ import ./samples { chain }
 // A beam whose sensors speak straight to the gateway.
 fn direct(sensors: [Address]) -> Rotation { sensors.map(sensor => [sensor, 0]) }
 
+// Each beam is named after its first sensor.
+fn by_beam(rotations: List<Rotation>) -> Map<Beam, Rotation> {
+  Map.of(rotations, rotation => (Beam("{rotation[0][0]}"), rotation))
+}
+
 // Tests never work out a proof-only value, so any will do.
 fn fill(
   slot_count: Size,
@@ -10,7 +15,8 @@ fn fill(
   others: List<Rotation>,
   survey: Survey,
 ) -> Frame {
-  fill_frame(slot_count, critical, others, survey, proof_only(Map<Address, Route>()))
+  spec layout = Layout { routes: Map(), sensors: Map() }
+  fill_frame(slot_count, by_beam(critical), by_beam(others), survey, proof_only(layout))
 }
 
 fn readings(frame: Frame, sensors: [Address]) -> List<Int> {

@@ -3,7 +3,7 @@ import ./frame { Frame }
 import ./radio { Address, gateway, Survey }
 import ./routing { Node, Route }
 import ./sensor { Beam, Sensor, SensorId }
-import ./sharing { Rotation }
+import ./sharing { Layout, Rotation }
 import ./stage { CriticalBeams }
 
 pub type SlotCount = Int where 1 <= it <= 1_000
@@ -23,6 +23,21 @@ pub data Timetable { id: Text, brief: Brief, routes: Map<Address, Route>, frame:
 // Each reading travels along the route that's given for it, and arrives before the frame ends.
 pub spec fn Timetable.delivers_every_reading(self) -> Bool {
   routing.is_tree(@routes) and @frame.follows(@routes) and @frame.forwards_in_time()
+}
+
+// Each critical beam that has a sensor with a route gets at least four times the readings of any
+// beam that isn't critical.
+pub spec fn Timetable.favors_critical_beams(self, sensors: Map<SensorId, Sensor>) -> Bool {
+  every id, sensor in sensors {
+    every other: Beam {
+      if @routes.has(id)
+          and @brief.critical_beams.has(sensor.beam)
+          and not @brief.critical_beams.has(other) {
+        sharing.beam_readings(@frame, sensor.beam, sensors)
+          >= 4 * sharing.beam_readings(@frame, other, sensors)
+      }
+    }
+  }
 }
 
 // The sensors that can take part, in order of address.
@@ -57,13 +72,24 @@ pub fn Timetable.new(
   claim result.frame.slots.size == brief.slot_count
   claim result.frame.is_collision_free(survey)
   claim result.delivers_every_reading()
+  claim result.favors_critical_beams(sensors)
   claim routing.are_cheapest(result.routes, nodes_of(sensors, now), survey)
 
   nodes = nodes_of(sensors, now)
   routes = routing.choose_routes(nodes, survey)
 
+  prove every routed, _ in routes { nodes.any(node => node.address == routed) }
   var critical = Map<Beam, Rotation>(), others = Map<Beam, Rotation>()
-  for node in nodes {
+  for at, node in nodes {
+    invariant every beam, _ in critical { brief.critical_beams.has(beam) }
+    invariant every done in nodes[..at] {
+      if routes.has(done.address)
+          and sensors.get(done.address) is some(sensor)
+          and brief.critical_beams.has(sensor.beam) {
+        critical.has(sensor.beam)
+      }
+    }
+
     route = routes.get(node.address) else continue
     beam = sensors[node.address].beam
     edit beams = if brief.critical_beams.has(beam) { critical } else { others }
@@ -72,10 +98,10 @@ pub fn Timetable.new(
 
   frame = sharing.fill_frame(
     brief.slot_count,
-    critical.values(),
-    others.values(),
+    critical,
+    others,
     survey,
-    proof_only(routes),
+    proof_only(Layout { routes, sensors }),
   )
   Timetable { id, brief, routes, frame }
 }

@@ -1,0 +1,30 @@
+// How a beam's readings follow from those of its sensors.
+part of sharing
+
+proof fn nothing_is_read(frame: Frame, sensors: Map<SensorId, Sensor>) {
+  require every id: Address { frame.readings(id) == 0 }
+  claim every beam: Beam { beam_readings(frame, beam, sensors) == 0 }
+}
+
+proof fn one_more_reading(
+  earlier: Frame,
+  frame: Frame,
+  source: SensorId,
+  sensors: Map<SensorId, Sensor>,
+) {
+  require every id: Address {
+    frame.readings(id) == earlier.readings(id) + (if id == source { 1 } else { 0 })
+  }
+
+  claim every beam: Beam {
+    beam_readings(frame, beam, sensors)
+      == beam_readings(earlier, beam, sensors) + (if is_on(source, beam, sensors) { 1 } else { 0 })
+  } by {
+    sum_differs_at(
+      range_list(1, 256),
+      source - 1,
+      id => readings_on(frame, id, beam, sensors),
+      id => readings_on(earlier, id, beam, sensors),
+    )
+  }
+}
