@@ -65,6 +65,34 @@ spec fn is_first_hop(hop: Transmission, routes: Map<Address, Route>) -> Bool {
   routes.get(hop.sender) is some(route) and route.get(1) == hop.receiver
 }
 
+// No choice of slots could carry one more reading along the route.
+pub spec fn Frame.is_full_for(self, route: [Address], survey: Survey) -> Bool {
+  every choice: List<Size> { not would_carry(@slots, choice, route, survey) }
+}
+
+// Whether `choice` has a slot for each hop, in order, where it wouldn't collide.
+spec fn would_carry(
+  slots: [List<Transmission>],
+  choice: [Size],
+  route: [Address],
+  survey: Survey,
+) -> Bool {
+  choice.size == route.size - 1 and every step, at in choice {
+    at < slots.size
+      and (step == 0 or choice[step - 1] < at)
+      and every other in slots[at] { may_share(other, route[step], route[step + 1], survey) }
+  }
+}
+
+spec fn may_share(other: Transmission, sender: Address, receiver: Address, survey: Survey) -> Bool {
+  other.sender != sender
+    and other.sender != receiver
+    and other.receiver != sender
+    and other.receiver != receiver
+    and not survey.in_range(sender, other.receiver)
+    and not survey.in_range(other.sender, receiver)
+}
+
 pub fn Frame.new(slot_count: Size) -> Frame {
   Frame { slots: List.filled(slot_count, List<Transmission>()), sources: [] }
 }
@@ -97,7 +125,11 @@ pub fn Frame.add_reading(edit self, route: [Address], survey: Survey) -> Bool {
       == (old self).readings(sensor) + (if result and sensor == route[0] { 1 } else { 0 })
   }
 
-  claim result or identical(self, old self)
+  claim result or (identical(self, old self) and @is_full_for(route, survey))
+  claim every other: Route {
+    if (old self).is_full_for(other, survey) { @is_full_for(other, survey) }
+  }
+
   claim if (old self).is_collision_free(survey) { @is_collision_free(survey) }
   claim if (old self).forwards_in_time() { @forwards_in_time() }
   claim every routes: Map<Address, Route> {
@@ -110,6 +142,10 @@ pub fn Frame.add_reading(edit self, route: [Address], survey: Survey) -> Bool {
   @sources.push(route[0])
   for step, at in openings {
     invariant @slots.size == (old @slots).size
+    invariant every i, slot in old @slots {
+      every hop in slot { @slots[i].has(hop) }
+    }
+
     invariant every later in step..openings.size {
       @slots[openings[later]] == (old @slots)[openings[later]]
     }
@@ -177,8 +213,17 @@ fn find_openings(slots: [List<Transmission>], route: [Address], survey: Survey) 
       }
   }
 
+  claim if result is none {
+    every choice: List<Size> { not would_carry(slots, choice, route, survey) }
+  }
+
   var openings = List<Size>()
   for at, slot in slots {
+    // No other choice gets further in the same slots.
+    invariant every choice: List<Size> {
+      if would_carry(slots, choice, route, survey) { choice[openings.size] >= at }
+    }
+
     if fits(slot, hop_of(route, openings.size), survey) { openings.push(at) }
     if openings.size == route.size - 1 { return openings }
   }

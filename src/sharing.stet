@@ -63,6 +63,10 @@ pub fn fill_frame(
     }
   }
 
+  claim every _, rotation in old critical {
+    every route in rotation { result.is_full_for(route, survey) }
+  }
+
   var frame = Frame(slot_count), rounds = 0
   spec var full_rounds = 0
   proof nothing_is_read(frame, layout.sensors)
@@ -73,6 +77,10 @@ pub fn fill_frame(
 
     invariant every beam, rotation in critical { layout.has_rotation(beam, rotation) }
     invariant every beam, rotation in others { layout.has_rotation(beam, rotation) }
+
+    invariant every beam, rotation in critical {
+      drops_only_full((old critical)[beam], rotation, frame, survey)
+    }
 
     // Every round is full until a critical beam runs out of room, and none is after that.
     invariant full_rounds >= 0
@@ -119,8 +127,19 @@ fn add_round(
         + (if beams.get(beam) is some(rotation) and not rotation.is_empty() { 1 } else { 0 })
   }
 
+  claim stays_full(old frame, frame, survey)
+  claim every beam, rotation in beams {
+    drops_only_full((old beams)[beam], rotation, frame, survey)
+  }
+
+  claim if result == 0 {
+    every _, rotation in beams { rotation.is_empty() }
+  }
+
   var served = 0
   for beam, edit rotation in beams {
+    invariant stays_full(old frame, frame, survey)
+    invariant every done, left in beams { drops_only_full((old beams)[done], left, frame, survey) }
     invariant served <= beams.size - _rest.size()
     invariant (served == beams.size - _rest.size())
       == every done, left in beams { _rest.has(done) or not left.is_empty() }
@@ -158,7 +177,11 @@ fn add_turn(
         + (if result and other == beam { 1 } else { 0 })
   }
 
+  claim stays_full(old frame, frame, survey)
+  claim drops_only_full(old rotation, rotation, frame, survey)
+
   while not rotation.is_empty() {
+    invariant drops_only_full(old rotation, rotation, frame, survey)
     invariant identical(frame, old frame)
 
     route = rotation.remove(0)

@@ -75,6 +75,13 @@ pub fn Timetable.new(
   claim result.favors_critical_beams(sensors)
   claim routing.are_cheapest(result.routes, nodes_of(sensors, now), survey)
 
+  // An empty frame would meet the claims above, but not this one.
+  claim every address, sensor in sensors {
+    if brief.critical_beams.has(sensor.beam) and result.routes.get(address) is some(route) {
+      result.frame.is_full_for(route, survey)
+    }
+  }
+
   nodes = nodes_of(sensors, now)
   routes = routing.choose_routes(nodes, survey)
 
@@ -86,7 +93,7 @@ pub fn Timetable.new(
       if routes.has(done.address)
           and sensors.get(done.address) is some(sensor)
           and brief.critical_beams.has(sensor.beam) {
-        critical.has(sensor.beam)
+        critical.get(sensor.beam) is some(rotation) and rotation.has(routes[done.address])
       }
     }
 

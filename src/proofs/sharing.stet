@@ -28,3 +28,19 @@ proof fn one_more_reading(
     )
   }
 }
+
+spec fn stays_full(earlier: Frame, frame: Frame, survey: Survey) -> Bool {
+  every route: Route {
+    if earlier.is_full_for(route, survey) { frame.is_full_for(route, survey) }
+  }
+}
+
+// A route leaves its rotation only when the frame has no room for it.
+spec fn drops_only_full(
+  earlier: Rotation,
+  rotation: Rotation,
+  frame: Frame,
+  survey: Survey,
+) -> Bool {
+  every route in earlier { rotation.has(route) or frame.is_full_for(route, survey) }
+}
