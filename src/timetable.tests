@@ -1,3 +1,4 @@
+import random
 import ./samples { deck_brief, healthy, linked, noon }
 import ./sensor { CheckIn, Contact }
 
@@ -48,8 +49,12 @@ test "on any bridge, critical beams get the most readings and every reading arri
     for other in ["leg", "brace"] { expect readings >= 4 * (by_beam.get(other) else 0) }
   }
 
-  // Play one frame. Nobody sends a reading that they don't yet hold, and none is left on the way.
-  var held = List.filled_by(9, address => Int(frame.readings(address)))
+  play(frame, routes)
+}
+
+// Plays one frame. Nobody sends a reading that they don't yet hold, and none is left on the way.
+fn play(frame: Frame, routes: Map<Address, Route>) {
+  var held = List.filled_by(256, address => Int(frame.readings(address)))
   for slot in frame.slots {
     for hop in slot {
       expect held[hop.sender] > 0 and routes[hop.sender][1] == hop.receiver
@@ -59,4 +64,116 @@ test "on any bridge, critical beams get the most readings and every reading arri
   }
 
   expect held[1..].sum() == 0
+}
+
+type Health = well | low_battery | lossy | silent | never_heard
+
+fn sensor_in(health: Health, id: SensorId, beam: Beam) -> Sensor {
+  report = healthy(id, [])
+  latest: Contact? = match health {
+    :well => Contact { at: noon, report }
+    :low_battery => Contact { at: noon, report: CheckIn { ..report, battery_percent: 5 } }
+    :lossy => Contact { at: noon, report: CheckIn { ..report, messages_missed: 50 } }
+    :silent => Contact { at: noon - 30s, report }
+    :never_heard => none
+  }
+
+  Sensor { beam, latest }
+}
+
+fn beam_numbered(number: Int) -> Beam { "beam-{number}" }
+
+// Beams 0 to `critical_count - 1` are the critical ones.
+fn brief_for(critical_count: SensorId, slot_count: SlotCount) -> Brief {
+  Brief {
+    ..deck_brief,
+    critical_beams: List.filled_by(critical_count, i => beam_numbered(i)),
+    slot_count,
+  }
+}
+
+// Plans a random bridge, on which some sensors are weak or silent and some are heard only one way.
+fn check_rough_bridge(seed: u64, sensor_count: SensorId, slot_count: SlotCount) {
+  var rng = random.new(seed)
+  var sensors = Map<SensorId, Sensor>()
+  var heard = Map<Address, List<Address>>()
+  var responding = Set<Address>()
+  (beam_count, reach) = (1 + rng.below(sensor_count), 1 + rng.below(12))
+  for id in 1..=sensor_count {
+    health = if rng.below(3) > 0 { Health.well } else { Health.all[rng.below(Health.all.size)] }
+    sensors[id] = sensor_in(health, id, beam_numbered(rng.below(beam_count)))
+    if health is not :silent | :never_heard { responding.add(id) }
+    for other in max(id - reach, 0)..id {
+      if rng.below(5) > 0 { heard.get_or_insert(id, []).push(other) }
+      if rng.below(5) > 0 { heard.get_or_insert(other, []).push(id) }
+    }
+  }
+
+  var survey = Survey()
+  for listener, speakers in heard { survey.record(listener, speakers) }
+  brief = brief_for(1 + rng.below(beam_count), slot_count)
+  Timetable { routes, frame, .. } = Timetable("t1", brief, sensors, survey, noon)
+  expect routes.all((id, _) => responding.has(id))
+  play(frame, routes)
+
+  // The readings of each beam that can be reached, and the longest of its routes.
+  var readings = Map<Beam, Int>(), hops = Map<Beam, Int>()
+  for id, route in routes {
+    beam = sensors[id].beam
+    readings.get_or_insert(beam, 0) += frame.readings(id)
+    hops[beam] = max(hops.get(beam) else 0, route.size - 1)
+  }
+
+  reached = brief.critical_beams.filter(beam => readings.has(beam))
+  least = reached.map(beam => readings[beam]).min() else 0
+  expect readings.all((beam, count) => reached.has(beam) or 4 * count <= least)
+
+  // Even if no slot could be shared, there's room for this many rounds.
+  if not reached.is_empty() {
+    expect least >= min(slot_count / reached.sum(beam => hops[beam]), 4)
+  }
+}
+
+type Dozens = SensorId where it <= 40
+
+test "weak, silent and unheard sensors cost no critical beam its share" (
+  seed: u64,
+  sensor_count: Dozens,
+  slot_count: SlotCount,
+) {
+  check_rough_bridge(seed, sensor_count, slot_count)
+}
+
+test "nor do they on the largest bridge, with the fewest or the most slots" {
+  set_time_limit(120s)
+  check_rough_bridge(u64(each(0..6)), 255, each(1, 1_000))
+}
+
+fn spread(counts: [Int]) -> Int { (counts.max() else 0) - (counts.min() else 0) }
+
+// Every sensor speaks straight to the gateway, so each slot holds exactly one reading.
+test "beams take their readings in turn, and so do a beam's sensors" (
+  sensor_count: Dozens,
+  beam_count: Dozens,
+  critical_count: Dozens,
+  slot_count: SlotCount,
+) {
+  ids = List.filled_by(sensor_count, i => SensorId(i + 1))
+  sensors = Map.of(ids, id => (id, sensor_in(:well, id, beam_numbered((id - 1) % beam_count))))
+  survey = linked(ids.map(id => (gateway, Address(id))))
+  frame = Timetable("t1", brief_for(critical_count, slot_count), sensors, survey, noon).frame
+
+  var critical = List<Int>(), others = List<Int>()
+  for beam in 0..min(beam_count, sensor_count) {
+    counts = ids.filter(id => (id - 1) % beam_count == beam).map(id => Int(frame.readings(id)))
+    expect spread(counts) <= 1
+    if beam < critical_count { critical.push(counts.sum()) } else { others.push(counts.sum()) }
+  }
+
+  expect critical.sum() + others.sum() == slot_count
+  expect spread(critical) <= 1 and spread(others) <= 1
+
+  // The other beams miss a turn only if the frame ends just as it comes.
+  rounds = critical.min() else panic("beam 0 is critical")
+  expect others.all(count => count == rounds / 4 or count == (rounds - 1) / 4)
 }
