@@ -1,7 +1,7 @@
 // What's wrong with each sensor, and whether the next weight may go on.
 import ./bridge { Bridge }
 import ./radio { Address, gateway }
-import ./sensor { Beam, Sensor, SensorId }
+import ./sensor { Beam, Contact, Sensor, SensorId }
 
 pub type Remedy = zero | replace | replan | wait
 
@@ -82,8 +82,34 @@ spec fn is_watched(bridge: Bridge, beam: Beam, now: Moment) -> Bool {
   }
 }
 
+// Whether a sensor is responding, is running the timetable, and gets some of its messages through.
+spec fn is_on_air(bridge: Bridge, address: Address, timetable: Str, now: Moment) -> Bool {
+  address != gateway
+    and bridge.sensors.get(address)?.latest is some(Contact { at, report })
+    and now - 30s < at < now + 30s
+    and report.timetable == timetable
+    and (report.messages_sent == 0 or report.messages_missed < report.messages_sent)
+}
+
+// Whether a sensor on the beam is zeroed, and takes readings that can get to the gateway.
+spec fn is_reporting(bridge: Bridge, beam: Beam, now: Moment) -> Bool {
+  any id, sensor in bridge.sensors {
+    sensor.beam == beam
+      and sensor.is_zeroed
+      and bridge.timetable is some(current)
+      and current.frame.readings(id) > 0
+      and is_on_air(bridge, id, current.id, now)
+      and current.routes.get(id) is some(route)
+      and every hop in 1..route.size {
+        bridge.survey.has_link(route[hop - 1], route[hop])
+          and (route[hop] == gateway or is_on_air(bridge, route[hop], current.id, now))
+      }
+  }
+}
+
 pub fn is_covered(bridge: Bridge, beam: Beam, now: Moment) -> Bool {
   claim if result { is_watched(bridge, beam, now) }
+  claim result == is_reporting(bridge, beam, now)
 
   for id, sensor in bridge.sensors {
     if sensor.beam != beam { continue }
@@ -106,6 +132,11 @@ pub fn is_ready(bridge: Bridge, stage_id: Str, critical_beams: [Beam], now: Mome
   claim if result {
     every beam in critical_beams { is_watched(bridge, beam, now) }
   }
+
+  // That takes working relays too, and nothing else holds a stage back.
+  claim result
+    == (bridge.timetable?.brief.stage == stage_id
+      and every beam in critical_beams { is_reporting(bridge, beam, now) })
 
   bridge.current_stage() == stage_id and critical_beams.all(beam => is_covered(bridge, beam, now))
 }
