@@ -47,6 +47,12 @@ fn needing(troubles: [Trouble], remedy: Remedy) -> List<SensorId> {
 }
 
 fn report_on(bridge: Bridge, stage_id: Str, stage: Stage, now: Moment) -> Report {
+  claim result.status == status_of(bridge, stage_id, stage, now)
+  claim every beam: Beam {
+    result.uncovered_beams.has(beam)
+      == (stage.critical_beams.has(beam) and not readiness.is_covered(bridge, beam, now))
+  }
+
   var troubles = List<Trouble>()
   for id in bridge.sensors.keys().sorted() {
     (beam, problems) = (bridge.sensors[id].beam, readiness.problems(bridge, id, now))

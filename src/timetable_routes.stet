@@ -29,6 +29,15 @@ data TimetableView is Json {
 }
 
 fn view_of(current: Timetable) -> TimetableView {
+  claim result.id == current.id and result.stage == current.brief.stage
+  claim result.slots == current.frame.slots and result.slot_ms == current.brief.slot_ms
+  claim result.frame_ms == current.brief.slot_count * result.slot_ms
+  claim every sensor, _ in current.routes { result.sensors.any(given => given.id == sensor) }
+  claim every given in result.sensors {
+    current.routes.get(given.id) == given.route
+      and given.readings_per_frame == current.frame.readings(given.id)
+  }
+
   Timetable { id, brief, routes, frame } = current
   frame_ms = brief.slot_count * brief.slot_ms
   sensors = routes.keys().sorted().map(sensor => {
