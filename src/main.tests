@@ -6,8 +6,9 @@ import server/access_test { Customer }
 import server/request_search
 import server/scenarios { Reply, TestClient, anonymous, as_user, day, kill, start, wait }
 import server/two_worlds
+import ./radio { Address }
 import ./samples { healthy, running }
-import ./sensor { CheckIn }
+import ./sensor { CheckIn, SensorId }
 
 fn with_server(scenario: fn()) { scenarios.run(main, scenario) }
 
@@ -397,5 +398,195 @@ test "an old session needs the password to delete the account" with scenarios {
     wait(day)
     expect ann.delete("/me").status() == 403
     expect ann.call("DELETE", "/me", `{"password":"ann password"}`).status() == 204
+  })
+}
+
+// The rest of this file runs random steps of a test in the lab, beside the team's own notebook.
+type Radio = SensorId where it <= 4
+type Part = deck | arch | leg
+type Weight = light | heavy
+
+type Step =
+  | move(Radio, Part)
+  | delete(Radio)
+  | restart(Radio)
+  | overhear(Radio, Radio)
+  | zero(Radio)
+  | plan(Weight)
+  | check_in
+  | load(Weight)
+  | pause
+  | crash
+
+type Steps = List<Step> where it.size <= 12
+
+// By address. Sensor 1 relays for sensor 2, and sensor 3 for sensor 4.
+const usual_neighbors: List<List<Address>> = [[1, 3], [0, 2], [1], [0, 4], [3]]
+
+fn Weight.critical_beams(self) -> List<Text> {
+  if self is :light { ["deck"] } else { ["deck", "arch"] }
+}
+
+data Hop { sender: Address, receiver: Address }
+data Given { id: SensorId, route: List<Address>, readings_per_frame: Int }
+data Served is json.Json { id: Text, stage: Text, sensors: List<Given>, slots: List<List<Hop>> }
+
+data Noted { beam: Text, is_zeroed: Bool = false, heard_at: Moment? = none, runs: Text? = none }
+
+fn Noted.is_responding(self) -> Bool { @heard_at is some(at) and Clock.now() - at < 30s }
+
+data Lab {
+  team: Team,
+  stages: List<Text>,  // each weight's path
+  sensors: Map<Address, Noted> = Map(),
+  restarts: Map<Address, u32> = Map(),
+  hears: Set<(Address, Address)> = Set(),
+  ever_heard: Set<(Address, Address)> = Set(),
+  loaded: Set<Weight> = Set(),
+}
+
+fn Lab.served(self) -> Served? {
+  json.try_decode<Served>(@team.gateway.get("/timetable").body)
+}
+
+fn Lab.note_neighbors(edit self, listener: Address, speakers: [Address]) {
+  @hears.retain(((who, _)) => who != listener)
+  for speaker in speakers {
+    @hears.add((listener, speaker))
+    @ever_heard.extend([(listener, speaker), (speaker, listener)])
+  }
+}
+
+fn Lab.report(edit self, id: SensorId, runs: Text?, overheard: List<Address> = []) {
+  hears = usual_neighbors[id] + overheard
+  report = CheckIn { ..healthy(id, hears), boot: @restarts.get(id) else 0, timetable: runs }
+  batch = json.object().put("gateway_hears", usual_neighbors[0]).put("sensors", [report])
+  expect @team.gateway.post("/check-ins", batch.finish()).status() == 200
+
+  @note_neighbors(0, usual_neighbors[0])
+  noted = @sensors.get(id) else return
+  @sensors[id] = Noted { ..noted, heard_at: Clock.now(), runs }
+  @note_neighbors(id, hears)
+}
+
+fn Lab.take_step(edit self, step: Step) {
+  captain = copy @team.captain
+  match step {
+    :move(id, part) => {
+      body = json.object().put("beam", part.name).finish()
+      expect captain.put("/sensors/{id}", body).status() == 204
+      if @sensors.get(id)?.beam != part.name { @sensors[id] = Noted { beam: part.name } }
+    }
+    :delete(id) => {
+      was_mounted = @sensors.swap_remove(id) is not none
+      expect captain.delete("/sensors/{id}").status() == if was_mounted { 204 } else { 404 }
+      if not was_mounted { return }
+      @hears.retain(((a, b)) => a != id and b != id)
+      @ever_heard.retain(((a, b)) => a != id and b != id)
+    }
+    :restart(id) => {
+      @restarts.get_or_insert(id, 0) += 1
+      if edit @sensors.get(id) is some(noted) { noted.is_zeroed = false }
+      @report(id, runs: none)
+    }
+    :overhear(id, other) => @report(id, @served()?.id, [other])
+    :zero(id) => {
+      status = captain.post("/sensors/{id}/zero", "").status()
+      edit noted = @sensors.get(id) else {
+        expect status == 404
+        return
+      }
+
+      expect status == if noted.is_responding() { 204 } else { 409 }
+      if status == 204 { noted.is_zeroed = true }
+    }
+    :plan(weight) => {
+      path = "{@stages[Int(weight)]}/timetable"
+      expect captain.post(path, `{"slot_count":16}`).status() == 201
+    }
+    :check_in => {
+      runs = @served()?.id
+      for id in 1..=4 { @report(id, runs) }
+    }
+    :load(weight) => {
+      may_load = @status(weight) == "ready"
+      expect captain.post("{@stages[Int(weight)]}/load", "").status()
+        == if may_load { 204 } else { 409 }
+      if may_load { @loaded.add(weight) }
+    }
+    :pause => wait(20s)
+    :crash => {
+      kill()
+      start([])
+    }
+  }
+}
+
+fn Lab.is_getting_through(self, route: [Address], timetable: Str) -> Bool {
+  every i in 1..route.size {
+    @sensors.get(route[i - 1]) is some(noted)
+      and noted.is_responding()
+      and noted.runs == timetable
+      and @hears.has_all(Set.of([(route[i - 1], route[i]), (route[i], route[i - 1])]))
+  }
+}
+
+fn Lab.status(self, weight: Weight) -> Text {
+  if @loaded.has(weight) { return "loaded" }
+  served = @served() else return "needs_timetable"
+  if "/stages/{served.stage}" != @stages[Int(weight)] { return "needs_timetable" }
+
+  covered = served.sensors
+    .filter(given => given.readings_per_frame > 0 and @sensors[given.id].is_zeroed)
+    .filter(given => @is_getting_through(given.route, served.id))
+    .map(given => @sensors[given.id].beam)
+  if weight.critical_beams().all(beam => covered.has(beam)) { "ready" } else { "not_ready" }
+}
+
+fn Lab.expect_agreement(self) {
+  for weight in Weight.all { expect @team.status(@stages[Int(weight)]) == @status(weight) }
+
+  listed = @team.captain.get("/sensors")
+  expect listed.int_at("sensors.size") == @sensors.size
+  for i, id in @sensors.keys().sorted() {
+    expect listed.json_at("sensors.{i}.zeroed") == "{@sensors[id].is_zeroed}"
+  }
+
+  served = @served() else return
+  for slot in served.slots {
+    expect Set.of(slot.flat_map(hop => [hop.sender, hop.receiver])).size == 2 * slot.size
+    for hop in slot {
+      expect slot.all(other => other == hop or not @ever_heard.has((other.sender, hop.receiver)))
+    }
+  }
+}
+
+test "the service agrees with the team's notebook" (steps: Steps) with scenarios {
+  set_time_limit(120s)
+  with_server(() => {
+    team = new_team("ann", [])
+    var lab = Lab {
+      team,
+      stages: Weight.all.map(weight => team.add_stage(weight.critical_beams())),
+    }
+
+    setting_up: List<Step> = [
+      :move(1, :leg),
+      :move(2, :deck),
+      :move(3, :leg),
+      :move(4, :arch),
+      :check_in,
+      :zero(2),
+      :zero(4),
+      :plan(:heavy),
+      :check_in,
+    ]
+
+    for step in setting_up { lab.take_step(step) }
+    expect lab.status(:heavy) == "ready"
+    for step in steps {
+      lab.take_step(step)
+      lab.expect_agreement()
+    }
   })
 }
