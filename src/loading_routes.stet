@@ -3,19 +3,19 @@ import error
 import json { Json }
 import server/http { Request, Response, SignedIn }
 import server/verbs { Verbs }
-import ./access
+import ./access { Viewer }
 import ./bridge { Bridge }
 import ./readiness { Problem, Remedy }
 import ./sensor { Beam, SensorId }
 import ./stage { Stage }
-import ./state { database }
+import ./state { database, State }
 
 pub fn add_routes(edit router: http.Router<Text>) {
   router.read("GET /stages/:id/readiness", show)
   router.write("POST /stages/:id/load", load)
 }
 
-type Status = needs_timetable | not_ready | ready | loaded
+pub type Status = needs_timetable | not_ready | ready | loaded
 
 fn status_of(bridge: Bridge, id: Str, stage: Stage, now: Moment) -> Status {
   claim if stage.loaded_at is none {
@@ -29,9 +29,9 @@ fn status_of(bridge: Bridge, id: Str, stage: Stage, now: Moment) -> Status {
   if bridge.current_stage() == id { :not_ready } else { :needs_timetable }
 }
 
-data Trouble { id: SensorId, beam: Beam, critical: Bool, problems: List<Problem> }
+pub data Trouble { id: SensorId, beam: Beam, critical: Bool, problems: List<Problem> }
 
-data Report is Json {
+pub data Report is Json {
   status: Status,
   uncovered_beams: List<Beam>,
   needs_zeroing: List<SensorId>,
@@ -74,10 +74,11 @@ fn report_on(bridge: Bridge, stage_id: Str, stage: Stage, now: Moment) -> Report
 
 fn show(caller: SignedIn<Text>, request: Request, id: Str) -> Report {
   now = Clock.now()
-  database.read(request, state => {
-    viewer = access.viewer_for(caller)
-    report_on(access.bridge(state, viewer), id, access.stage(state, viewer, id), now)
-  })
+  database.read(request, state => report_for(state, access.viewer_for(caller), id, now))
+}
+
+pub fn report_for(state: State, viewer: Viewer, id: Str, now: Moment) -> Report {
+  report_on(access.bridge(state, viewer), id, access.stage(state, viewer, id), now)
 }
 
 // Readiness is tested in the same change, since it may have been lost since the captain looked.

@@ -16,6 +16,7 @@ import ./bridge
 import ./gateway_keys
 import ./gateway_routes
 import ./loading_routes
+import ./privacy
 import ./sensor_routes
 import ./stage_routes
 import ./state { database }

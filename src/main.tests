@@ -361,7 +361,7 @@ fn set_up_customer(name: Str) -> Customer {
   spare = log_in(name)
   Customer {
     people: [team.captain, team.gateway],
-    refused: [(team.gateway, "/sensors/*"), (team.gateway, "/stages/*"), (team.gateway, "/keys/*")],
+    refused: [(team.gateway, "/* except /check-ins /timetable /join /login /healthz")],
     leavers: [(spare, spare.new_request("POST", "/logout", ""))],
   }
 }
@@ -389,6 +389,18 @@ test "nobody else can tell that Ann has a sensor" with scenarios {
       () => ann.put("/sensors/9", `{"beam":"keel"}`),
     )
     _ = bo.delete("/stages/{ann.get("/stages").text_at("stages.1.id")}")
+  })
+}
+
+// The same, for a whole test from the first sensor to the load, so that no count gives it away.
+test "nobody else can tell that Ann has tested a bridge" with scenarios {
+  set_time_limit(5m)
+  two_worlds.run(with_server, worlds => {
+    (ann, others) = (new_team("ann", []), set_up_customer("bo").people)
+    _ = worlds.secretly(owner: ann.captain, outsiders: others + [anonymous()], () => {
+      for id in 1..=2 { _ = ann.captain.put("/sensors/{id}", `{"beam":"keel"}`) }
+      ann.captain.post("{ann.ready_stage("keel")}/load", "")
+    })
   })
 }
 

@@ -3,9 +3,9 @@ import error
 import json { Json }
 import server/http { Request, Response, SignedIn }
 import server/verbs { Verbs }
-import ./access
+import ./access { Viewer }
 import ./sensor { Beam, Contact, Sensor, SensorId }
-import ./state { database, stamp }
+import ./state { database, stamp, State }
 
 pub fn add_routes(edit router: http.Router<Text>) {
   router.read("GET /sensors", list)
@@ -14,7 +14,7 @@ pub fn add_routes(edit router: http.Router<Text>) {
   router.write("POST /sensors/:id/zero", zero)
 }
 
-data SensorView {
+pub data SensorView {
   id: SensorId,
   beam: Beam,
   responding: Bool,
@@ -34,11 +34,14 @@ fn view_of(id: SensorId, sensor: Sensor, now: Moment) -> SensorView {
   }
 }
 
-data SensorList is Json { sensors: List<SensorView> }
+pub data SensorList is Json { sensors: List<SensorView> }
 
 fn list(caller: SignedIn<Text>) -> SensorList {
-  bridge = access.bridge(database.state(), access.viewer_for(caller))
-  now = Clock.now()
+  list_for(database.state(), access.viewer_for(caller), Clock.now())
+}
+
+pub fn list_for(state: State, viewer: Viewer, now: Moment) -> SensorList {
+  bridge = access.bridge(state, viewer)
   views = bridge.sensors.map((id, sensor) => view_of(id, sensor, now))
   SensorList { sensors: views.sorted_by(view => view.id) }
 }

@@ -3,10 +3,10 @@ import error
 import json { Json }
 import server/http { Created, Reply, Request, Response, SignedIn }
 import server/verbs { Verbs }
-import ./access
+import ./access { Viewer }
 import ./radio { Address, Transmission }
 import ./routing { Route }
-import ./state { database, stamp }
+import ./state { database, stamp, State }
 import ./timetable { Brief, SlotCount, SlotMs, Timetable }
 
 pub fn add_routes(edit router: http.Router<Text>) {
@@ -17,9 +17,9 @@ pub fn add_routes(edit router: http.Router<Text>) {
   )
 }
 
-data Assignment { id: Address, route: Route, readings_per_frame: Int, sampling_hz: F64 }
+pub data Assignment { id: Address, route: Route, readings_per_frame: Int, sampling_hz: F64 }
 
-data TimetableView is Json {
+pub data TimetableView is Json {
   id: Text,
   stage: Text,
   slot_ms: Int,
@@ -57,9 +57,11 @@ fn view_of(current: Timetable) -> TimetableView {
 }
 
 fn show(caller: SignedIn<Text>, request: Request) -> TimetableView {
-  database.read(request, state => {
-    view_of(error.found(access.bridge(state, access.viewer_for(caller)).timetable))
-  })
+  database.read(request, state => view_for(state, access.viewer_for(caller)))
+}
+
+pub fn view_for(state: State, viewer: Viewer) -> TimetableView {
+  view_of(error.found(access.bridge(state, viewer).timetable))
 }
 
 data FrameSize is Json { slot_count: SlotCount = 200, slot_ms: SlotMs = 5 }
