@@ -69,15 +69,7 @@ pub fn fill_frame(
 
   var frame = Frame(slot_count), rounds = 0
   spec var full_rounds = 0
-  proof nothing_is_read(frame, layout.sensors)
   loop {
-    invariant every beam: Beam {
-      critical.has(beam) == (old critical).has(beam) and others.has(beam) == (old others).has(beam)
-    }
-
-    invariant every beam, rotation in critical { layout.has_rotation(beam, rotation) }
-    invariant every beam, rotation in others { layout.has_rotation(beam, rotation) }
-
     invariant every beam, rotation in critical {
       drops_only_full((old critical)[beam], rotation, frame, survey)
     }
@@ -181,7 +173,6 @@ fn add_turn(
   claim drops_only_full(old rotation, rotation, frame, survey)
 
   while not rotation.is_empty() {
-    invariant drops_only_full(old rotation, rotation, frame, survey)
     invariant identical(frame, old frame)
 
     route = rotation.remove(0)

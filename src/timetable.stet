@@ -88,7 +88,6 @@ pub fn Timetable.new(
   prove every routed, _ in routes { nodes.any(node => node.address == routed) }
   var critical = Map<Beam, Rotation>(), others = Map<Beam, Rotation>()
   for at, node in nodes {
-    invariant every beam, _ in critical { brief.critical_beams.has(beam) }
     invariant every done in nodes[..at] {
       if routes.has(done.address)
           and sensors.get(done.address) is some(sensor)

@@ -67,8 +67,5 @@ proof fn no_path_is_cheaper(
   require every relay: Address { has_offered(relay, nodes, offers, routes, nodes, survey) }
   claim cost_from(path[0], routes, nodes) is some(least) and least <= path_cost(path, nodes)
 
-  if path.size >= 2 {
-    no_path_is_cheaper(path[1..], offers, routes, nodes, survey)
-    prove has_offered(path[1], nodes, offers, routes, nodes, survey)
-  }
+  if path.size >= 2 { no_path_is_cheaper(path[1..], offers, routes, nodes, survey) }
 }

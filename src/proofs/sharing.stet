@@ -1,11 +1,6 @@
 // How a beam's readings follow from those of its sensors.
 part of sharing
 
-proof fn nothing_is_read(frame: Frame, sensors: Map<SensorId, Sensor>) {
-  require every id: Address { frame.readings(id) == 0 }
-  claim every beam: Beam { beam_readings(frame, beam, sensors) == 0 }
-}
-
 proof fn one_more_reading(
   earlier: Frame,
   frame: Frame,
