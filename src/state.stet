@@ -27,8 +27,9 @@ pub fn State.remove_member(edit self, edit tx: Tx, _member_id: Str) {
 
 // Whether a team's timetable, if it has one, is for one of its stages and just that stage's beams.
 fn State.timetable_matches_stage(self, reader: Reader) -> Bool {
-  stored_bridge = @bridges.get(reader.owner) else return true
-  brief = stored_bridge.read(reader)?.timetable?.brief else return true
+  // This runs at every change, so it doesn't copy the bridge.
+  found = @bridges.read(reader.owner, row => copy row.read(reader)?.timetable?.brief)
+  brief = (found else none) else return true
   stored_stage = @stages.get((reader.owner, brief.stage)) else return false
   stored_stage.read(reader)?.critical_beams == brief.critical_beams
 }
