@@ -6,12 +6,13 @@
 - **Are the thresholds right for the team's radios?** The spec gives none. Silent is 30 seconds without a check-in, a low battery is under 20%, and too many missed messages is over 20%.
 - **How do check-ins travel?** They're taken to go outside the timetable, since a new sensor has no slot yet. Every slot carries one reading over one hop.
 - **Should loading wait until every sensor has the new timetable?** It waits only for one sensor on each critical beam, and its relays. Another that's still on an old timetable could talk over them, and is shown to the captain as `timetable_unconfirmed` or `no_route`.
+- **Do "the most readings" go to a beam, or to each of its sensors?** To the beam, whose sensors share them, zeroed or not. So each of five sensors on a critical beam can sample more slowly than the only sensor on another beam.
 
 ## What must always hold
 1. Transmissions that are known to interfere never share a time slot, even if we learn of it after the timetable was made.
 2. Every relay has enough slots to forward what it receives, as well as its own readings.
 3. A stage is ready only when each critical beam has a zeroed, responding sensor on the current timetable.
-4. A weight is recorded as loaded only while its stage is ready, and that record never changes.
+4. A weight is recorded as loaded only while its stage is ready, with the time that it went on, and that record never changes.
 5. Critical beams get the most readings.
 6. No team sees or changes another team's test, and a gateway can't act as the captain.
 
