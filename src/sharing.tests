@@ -15,8 +15,13 @@ fn fill(
   others: List<Rotation>,
   survey: Survey,
 ) -> Frame {
-  spec layout = Layout { routes: Map(), sensors: Map() }
-  fill_frame(slot_count, by_beam(critical), by_beam(others), survey, proof_only(layout))
+  fill_frame(
+    slot_count,
+    by_beam(critical),
+    by_beam(others),
+    survey,
+    proof_only(Layout { routes: Map(), sensors: Map() }),
+  )
 }
 
 fn readings(frame: Frame, sensors: [Address]) -> List<Int> {
