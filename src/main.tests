@@ -289,6 +289,29 @@ test "the captain is told what to mend, and then the weight goes on" with scenar
   })
 }
 
+test "planning again goes around a relay that passes nothing on" with scenarios {
+  with_server(() => {
+    // Sensor 2 can reach the gateway through sensor 1, or through sensors 6, 5, 4 and 3.
+    team = new_team("ann", ["leg", "deck", "leg", "leg", "leg", "leg"])
+    reports = [
+      CheckIn { ..healthy(1, [0, 2]), messages_missed: 100 },
+      healthy(2, [1, 6]),
+      healthy(3, [0, 4]),
+      healthy(4, [3, 5]),
+      healthy(5, [4, 6]),
+      healthy(6, [2, 5]),
+    ]
+
+    _ = team.check_in(reports)
+    _ = team.captain.post("/sensors/2/zero", "")
+    stage = team.add_stage(["deck"])
+    timetable = team.captain.post("{stage}/timetable", `{}`).text_at("id")
+    _ = team.check_in(reports.map(report => CheckIn { ..report, timetable }))
+    expect team.captain.get("{stage}/readiness").json_at("needs_new_timetable") == "[]"
+    expect team.status(stage) == "ready"
+  })
+}
+
 test "a stage stops being ready when its sensors fall silent" with scenarios {
   with_server(() => {
     team = new_team("ann", ["leg", "deck"])
