@@ -1,5 +1,5 @@
 import ./bridge { Stamp }
-import ./samples { at_noon, deck_brief, noon, planned_bridge, ready_bridge, running }
+import ./samples { at_noon, deck_brief, healthy, noon, planned_bridge, ready_bridge, running }
 import ./sensor { CheckIn }
 import ./timetable { Brief }
 
@@ -66,4 +66,64 @@ test "a sensor that's left out of the timetable says why" {
   expect problems(bridge, 2, noon) == [:no_slots] and not may_load(bridge)
   bridge.mount(5, "deck", at_noon("unused"))
   expect problems(bridge, 5, noon) == [:silent, :not_zeroed, :no_route]
+}
+
+type Health = well | low_battery | lossy | passes_nothing
+type Ring = List<Health> where 1 <= it.size <= 12
+type OnRing = Address where it <= 12
+
+fn Health.report(self, id: SensorId, hears: [Address]) -> CheckIn {
+  report = healthy(id, hears)
+  match self {
+    :well => report
+    :low_battery => CheckIn { ..report, battery_percent: 5 }
+    :lossy => CheckIn { ..report, messages_missed: 99 }
+    :passes_nothing => CheckIn { ..report, messages_missed: 100 }
+  }
+}
+
+// Plans a bridge whose sensors stand in a ring with the gateway, so that each has two ways to it.
+fn planned_ring(ring: [Health], shortcuts: [(OnRing, OnRing)]) -> Bridge {
+  radios = ring.size + 1
+  var hears = List.filled(radios, List<Address>()), bridge = Bridge()
+  for radio in 0..radios {
+    hears[radio] = [(radio + 1) % radios, (radio + ring.size) % radios]
+  }
+
+  for (a, b) in shortcuts {
+    hears[a % radios].push_unique(b % radios)
+    hears[b % radios].push_unique(a % radios)
+  }
+
+  for id in 1..radios { bridge.mount(id, "deck", at_noon("unused")) }
+  reports = List.filled_by(ring.size, i => ring[i].report(i + 1, hears[i + 1]))
+  bridge.check_in(hears[gateway], reports, at_noon("unused"))
+  bridge.plan(deck_brief, at_noon("t1"))
+  bridge
+}
+
+test "a new timetable gives a working route to each sensor that could have one" (
+  ring: Ring,
+  shortcuts: [(OnRing, OnRing); 2],
+) {
+  bridge = planned_ring(ring, shortcuts)
+
+  // If the gateway's neighbors have one, and so do those of each working relay, then all do.
+  for relay in 0..=ring.size {
+    if relay != gateway
+        and (ring[relay - 1] is :passes_nothing
+          or problems(bridge, relay, noon).has(:route_broken)) {
+      continue
+    }
+
+    for id in 1..=ring.size {
+      if not bridge.survey.has_link(id, relay) { continue }
+      expect not problems(bridge, id, noon).any(problem => problem is :no_route | :route_broken)
+    }
+  }
+}
+
+test "the longest way around, all by weak relays, is better than a broken route" {
+  bridge = planned_ring([Health.passes_nothing] + List.filled(254, Health.lossy), [])
+  expect not problems(bridge, 2, noon).has(:route_broken)
 }
