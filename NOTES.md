@@ -18,7 +18,7 @@
 
 ## Other rules
 - A link needs both ends to have heard each other in their latest reports. One report from either end shows interference, which is remembered until one of the two sensors is deleted.
-- A route takes the fewest hops, and a relay with a low battery or too many missed messages counts as three more.
+- A route takes the fewest hops, and a relay with a low battery or too many missed messages counts as three more. One that missed every message is used only if there's no other way.
 - Critical beams take readings in turn, and the other beams get one after every fourth round, until a critical beam runs out of room. A beam's sensors share its readings. If no critical beam can be read, the timetable is empty.
 - A timetable includes the sensors that are responding when it's made, whether or not they're zeroed.
 - The service replaces the timetable by itself only when a check-in shows a collision in it, or a sensor on it is moved or deleted. For a new sensor or a broken route, the captain plans again. Every new timetable has to be confirmed again.

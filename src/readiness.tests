@@ -123,6 +123,11 @@ test "a new timetable gives a working route to each sensor that could have one" 
   }
 }
 
+test "a relay that missed every message is still used if it's the only way" {
+  bridge = planned_ring([:passes_nothing, :well, :passes_nothing], [])
+  expect bridge.timetable?.routes.get(2) == [2, 1, 0]
+}
+
 test "the longest way around, all by weak relays, is better than a broken route" {
   bridge = planned_ring([Health.passes_nothing] + List.filled(254, Health.lossy), [])
   expect not problems(bridge, 2, noon).has(:route_broken)

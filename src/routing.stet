@@ -6,11 +6,16 @@ import ./radio { Address, gateway, Survey }
 // A sensor, its relays in order, and then the gateway.
 pub type Route = List<Address>
 
-// A sensor that can take part. A weak one is avoided as a relay.
-pub data Node { address: Address, is_weak: Bool }
+// What a hop to a relay costs. A failed one costs more than the longest way around it, but is still
+// a last resort, since it may only have lost its messages to the route that's being replaced.
+pub table Fitness | cost: Int {
+  sound           | 1
+  weak            | 4
+  failed          | 1_024
+}
 
-// A weak relay counts as this many extra hops.
-const weak_relay_cost = 3
+// A sensor that can take part.
+pub data Node { address: Address, fitness: Fitness }
 
 data Offer { node: Node, route: Route, cost: Int }
 
@@ -42,14 +47,15 @@ pub spec fn is_path(path: [Address], nodes: [Node], survey: Survey) -> Bool {
     and is_path(path[1..], nodes, survey)
 }
 
-// A hop costs 1, or 4 if it's to a weak relay.
+// A hop costs 1, or 4 if it's to a weak relay, or 1,024 if it's to a failed one.
 pub spec fn path_cost(path: [Address], nodes: [Node]) -> Int {
   if path.size <= 1 { return 0 }
   hop_cost(path[1], nodes) + path_cost(path[1..], nodes)
 }
 
 spec fn hop_cost(receiver: Address, nodes: [Node]) -> Int {
-  if nodes.has(Node { address: receiver, is_weak: true }) { 4 } else { 1 }
+  if nodes.has(Node { address: receiver, fitness: :failed }) { return 1_024 }
+  if nodes.has(Node { address: receiver, fitness: :weak }) { 4 } else { 1 }
 }
 
 // Every route is a path, and every sensor that has a path has a route that costs no more.
@@ -63,16 +69,21 @@ pub spec fn are_cheapest(routes: Map<Address, Route>, nodes: [Node], survey: Sur
 
 // Returns the cheapest route of each node that has one, by Dijkstra's algorithm.
 pub fn choose_routes(nodes: [Node], survey: Survey) -> Map<Address, Route> {
-  // The gateway isn't a node, and no sensor is listed as both weak and strong.
+  // The gateway isn't a node, and no sensor is listed with two kinds of fitness.
   proved require every node in nodes {
-    node.address != gateway and node.is_weak == nodes.has(Node { ..node, is_weak: true })
+    node.address != gateway and node.fitness.cost == hop_cost(node.address, nodes)
   }
 
   claim is_tree(result)
   claim are_cheapest(result, nodes, survey)
 
   var routes = Map<Address, Route>(), offers = Map<Address, Offer>()
-  var reached = Offer { node: Node { address: gateway, is_weak: false }, route: [gateway], cost: 0 }
+  var reached = Offer {
+    node: Node { address: gateway, fitness: :sound },
+    route: [gateway],
+    cost: 0,
+  }
+
   loop {
     invariant is_tree(routes)
     invariant is_priced(reached, nodes, survey) and is_chosen(reached.route, routes)
@@ -85,7 +96,7 @@ pub fn choose_routes(nodes: [Node], survey: Survey) -> Map<Address, Route> {
       if relay != reached.node.address { has_offered(relay, nodes, offers, routes, nodes, survey) }
     }
 
-    cost = reached.cost + 1 + (if reached.node.is_weak { weak_relay_cost } else { 0 })
+    cost = reached.cost + reached.node.fitness.cost
     for at, node in nodes {
       invariant are_open(offers, routes, reached.cost, nodes, survey)
       invariant every relay: Address {

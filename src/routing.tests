@@ -1,7 +1,10 @@
 import ./samples { chain, linked }
 
 fn nodes(addresses: [Address], weak: [Address] = []) -> List<Node> {
-  addresses.map(address => Node { address, is_weak: weak.has(address) })
+  addresses.map(address => Node {
+    address,
+    fitness: if weak.has(address) { :weak } else { :sound },
+  })
 }
 
 test "a sensor takes the fewest hops" {

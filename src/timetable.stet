@@ -1,7 +1,7 @@
 // A stage's repeating timetable: the routes, and the frame that carries readings along them.
 import ./frame { Frame }
 import ./radio { Address, gateway, Survey }
-import ./routing { Node, Route }
+import ./routing { Fitness, Node, Route }
 import ./sensor { Beam, Sensor, SensorId }
 import ./sharing { Layout, Rotation }
 import ./stage { CriticalBeams }
@@ -40,6 +40,11 @@ pub spec fn Timetable.favors_critical_beams(self, sensors: Map<SensorId, Sensor>
   }
 }
 
+fn fitness_of(sensor: Sensor) -> Fitness {
+  if sensor.missed_every_message() { return :failed }
+  if sensor.is_weak() { :weak } else { :sound }
+}
+
 // The sensors that can take part, in order of address.
 fn nodes_of(sensors: Map<SensorId, Sensor>, now: Moment) -> List<Node> {
   claim every id, sensor in sensors {
@@ -51,12 +56,13 @@ fn nodes_of(sensors: Map<SensorId, Sensor>, now: Moment) -> List<Node> {
       and sensors.get(node.address) is some(sensor)
       and sensor.is_responding(now)
       and sensor.latest?.report is some(report)
-      and node.is_weak
+      and (node.fitness is :failed) == (0 < report.messages_sent <= report.messages_missed)
+      and (node.fitness is not :sound)
         == (report.battery_percent < 20 or 5 * report.messages_missed > report.messages_sent)
   }
 
   responding = sensors.keys().filter(sensor => sensors[sensor].is_responding(now)).sorted()
-  responding.map(sensor => Node { address: sensor, is_weak: sensors[sensor].is_weak() })
+  responding.map(sensor => Node { address: sensor, fitness: fitness_of(sensors[sensor]) })
 }
 
 // Plans for the sensors that are responding. They needn't be zeroed yet, so zeroing one doesn't

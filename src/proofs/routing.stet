@@ -6,7 +6,7 @@ spec fn is_priced(offer: Offer, nodes: [Node], survey: Survey) -> Bool {
     and offer.route[0] == offer.node.address
     and is_path(offer.route, nodes, survey)
     and offer.cost == path_cost(offer.route, nodes)
-    and offer.node.is_weak == (hop_cost(offer.node.address, nodes) > 1)
+    and offer.node.fitness.cost == hop_cost(offer.node.address, nodes)
 }
 
 // Each offer extends a chosen route to a node that has none, and costs at least `least`.
