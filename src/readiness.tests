@@ -55,6 +55,19 @@ test "a sensor isn't to be replaced for the messages that its silent relay lost"
   expect problems(bridge, 1, noon + 1m) == [:silent, :not_zeroed]
 }
 
+test "nor once that relay has been taken off, or left out of a new timetable" {
+  later = Stamp { now: noon + 1m, new_id: "t2" }
+  var bridge = after_report(CheckIn { ..running("t1", 2, [1]), messages_missed: 100 }, later.now)
+  if each(true, false) { bridge.unmount(1, later) } else { bridge.plan(deck_brief, later) }
+  expect problems(bridge, 2, later.now) == [:no_route]
+}
+
+test "nor for those that its relay lost by restarting without the timetable" {
+  var bridge = after_report(CheckIn { ..running("t1", 2, [1]), messages_missed: 100 })
+  bridge.check_in([1, 3], [CheckIn { ..healthy(1, [0, 2]), boot: 2 }], at_noon("unused"))
+  expect problems(bridge, 2, noon) == [:timetable_unconfirmed] and not may_load(bridge)
+}
+
 test "a collision takes readiness away until the new timetable is confirmed" {
   bridge = after_report(running("t1", 1, [0, 2, 3]))
   expect problems(bridge, 2, noon) == [:timetable_unconfirmed] and not may_load(bridge)
