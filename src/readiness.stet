@@ -65,7 +65,19 @@ fn is_route_broken(bridge: Bridge, id: SensorId, now: Moment) -> Bool {
   )
 }
 
+// Whether something is wrong with the sensor itself. Lost messages show that only if its route
+// would have carried them, or if there are no routes yet to blame.
+pub spec fn is_faulty(bridge: Bridge, id: SensorId, now: Moment) -> Bool {
+  Contact { at, report } = bridge.sensors.get(id)?.latest else return true
+  not (now - 30s < at < now + 30s)
+    or report.battery_percent < 20
+    or (5 * report.messages_missed > report.messages_sent
+      and (bridge.timetable is none or has_working_route(bridge, id, now)))
+}
+
 pub fn problems(bridge: Bridge, id: SensorId, now: Moment) -> List<Problem> {
+  claim result.any(problem => problem.remedy is :replace) == is_faulty(bridge, id, now)
+
   Problem.all.filter(problem => has_problem(bridge, id, bridge.sensors[id], problem, now))
 }
 
@@ -91,6 +103,16 @@ spec fn is_on_air(bridge: Bridge, address: Address, timetable: Str, now: Moment)
     and (report.messages_sent == 0 or report.messages_missed < report.messages_sent)
 }
 
+// Whether a sensor's route has all its links, and each of its relays is on the air.
+spec fn has_working_route(bridge: Bridge, id: SensorId, now: Moment) -> Bool {
+  bridge.timetable is some(current)
+    and current.routes.get(id) is some(route)
+    and every hop in 1..route.size {
+      bridge.survey.has_link(route[hop - 1], route[hop])
+        and (route[hop] == gateway or is_on_air(bridge, route[hop], current.id, now))
+    }
+}
+
 // Whether a sensor on the beam is zeroed, and takes readings that can get to the gateway.
 spec fn is_reporting(bridge: Bridge, beam: Beam, now: Moment) -> Bool {
   any id, sensor in bridge.sensors {
@@ -99,11 +121,7 @@ spec fn is_reporting(bridge: Bridge, beam: Beam, now: Moment) -> Bool {
       and bridge.timetable is some(current)
       and current.frame.readings(id) > 0
       and is_on_air(bridge, id, current.id, now)
-      and current.routes.get(id) is some(route)
-      and every hop in 1..route.size {
-        bridge.survey.has_link(route[hop - 1], route[hop])
-          and (route[hop] == gateway or is_on_air(bridge, route[hop], current.id, now))
-      }
+      and has_working_route(bridge, id, now)
   }
 }
 
