@@ -22,6 +22,7 @@
 - Critical beams take readings in turn, and the other beams get one after every fourth round, until a critical beam runs out of room. A beam's sensors share its readings. If no critical beam can be read, the timetable is empty.
 - A timetable includes the sensors that are responding when it's made, whether or not they're zeroed.
 - The service replaces the timetable by itself only when a check-in shows a collision in it, or a sensor on it is moved or deleted. For a new sensor or a broken route, the captain plans again. Every new timetable has to be confirmed again.
+- Missed messages don't put a sensor on the list to replace while the timetable gives it no route, its route is broken, or one of its relays isn't running the timetable. Before the first timetable, they do.
 - To replace a sensor with one at the same address, delete it and mount it again, since the new one's `boot` could match the old one's.
 - A report from a sensor that isn't mounted is ignored, and named in the reply. A batch with a bad report, or the same sensor twice, is refused whole.
 - A check-in is dated when it reaches the service, so a gateway mustn't send ones that it has held back.

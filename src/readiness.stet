@@ -28,9 +28,9 @@ fn has_problem(
   match problem {
     :silent => not sensor.is_responding(now)
     :low_battery => sensor.has_low_battery()
-    // Messages that are lost on a broken route aren't the sensor's fault.
-    :missing_messages => sensor.misses_too_many() and not is_route_broken(bridge, id, now)
-    :missed_every_message => sensor.missed_every_message() and not is_route_broken(bridge, id, now)
+    // Messages that are lost while it's cut off aren't the sensor's fault.
+    :missing_messages => sensor.misses_too_many() and not is_cut_off(bridge, id, now)
+    :missed_every_message => sensor.missed_every_message() and not is_cut_off(bridge, id, now)
     :not_zeroed => not sensor.is_zeroed
     :no_route => not (bridge.timetable is some(current) and current.routes.has(id))
     :no_slots => bridge.timetable is some(current)
@@ -63,6 +63,13 @@ fn is_route_broken(bridge: Bridge, id: SensorId, now: Moment) -> Bool {
     route,
     relay => relay.is_responding(now) and not relay.missed_every_message(),
   )
+}
+
+// Whether the timetable leaves the sensor no way to get a message through.
+fn is_cut_off(bridge: Bridge, id: SensorId, now: Moment) -> Bool {
+  current = bridge.timetable else return false
+  route = current.routes.get(id) else return true
+  is_route_broken(bridge, id, now) or not all_relays(bridge, route, relay => relay.runs(current.id))
 }
 
 // Whether something is wrong with the sensor itself. Lost messages show that only if its route
