@@ -15,6 +15,7 @@
 4. A weight is recorded as loaded only while its stage is ready, with the time that it went on, and that record never changes.
 5. Critical beams get the most readings.
 6. No team sees or changes another team's test, and a gateway can't act as the captain.
+7. The captain sees which sensors to zero or replace, and isn't told to replace one for being cut off.
 
 ## Other rules
 - A link needs both ends to have heard each other in their latest reports. One report from either end shows interference, which is remembered until one of the two sensors is deleted.

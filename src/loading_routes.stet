@@ -40,10 +40,10 @@ pub data Report is Json {
   sensors: List<Trouble>,
 }
 
-fn needing(troubles: [Trouble], remedy: Remedy) -> List<SensorId> {
-  troubles
-    .filter(trouble => trouble.problems.any(problem => problem.remedy == remedy))
-    .map(trouble => trouble.id)
+fn needing(bridge: Bridge, remedy: Remedy, now: Moment) -> List<SensorId> {
+  bridge.sensors.keys()
+    .filter(id => readiness.problems(bridge, id, now).any(problem => problem.remedy == remedy))
+    .sorted()
 }
 
 fn report_on(bridge: Bridge, stage_id: Str, stage: Stage, now: Moment) -> Report {
@@ -51,6 +51,16 @@ fn report_on(bridge: Bridge, stage_id: Str, stage: Stage, now: Moment) -> Report
   claim every beam: Beam {
     result.uncovered_beams.has(beam)
       == (stage.critical_beams.has(beam) and not readiness.is_covered(bridge, beam, now))
+  }
+
+  claim every id: SensorId {
+    result.needs_zeroing.has(id)
+      == (bridge.sensors.get(id) is some(sensor) and not sensor.is_zeroed)
+  }
+
+  claim every id: SensorId {
+    result.needs_replacement.has(id)
+      == (bridge.sensors.has(id) and readiness.is_faulty(bridge, id, now))
   }
 
   var troubles = List<Trouble>()
@@ -65,9 +75,9 @@ fn report_on(bridge: Bridge, stage_id: Str, stage: Stage, now: Moment) -> Report
     uncovered_beams: stage.critical_beams.filter(
       beam => not readiness.is_covered(bridge, beam, now)
     ),
-    needs_zeroing: needing(troubles, :zero),
-    needs_replacement: needing(troubles, :replace),
-    needs_new_timetable: needing(troubles, :replan),
+    needs_zeroing: needing(bridge, :zero, now),
+    needs_replacement: needing(bridge, :replace, now),
+    needs_new_timetable: needing(bridge, :replan, now),
     sensors: troubles,
   }
 }

@@ -83,6 +83,7 @@ pub spec fn is_faulty(bridge: Bridge, id: SensorId, now: Moment) -> Bool {
 }
 
 pub fn problems(bridge: Bridge, id: SensorId, now: Moment) -> List<Problem> {
+  claim result.any(problem => problem.remedy is :zero) == not bridge.sensors[id].is_zeroed
   claim result.any(problem => problem.remedy is :replace) == is_faulty(bridge, id, now)
 
   Problem.all.filter(problem => has_problem(bridge, id, bridge.sensors[id], problem, now))
