@@ -94,6 +94,22 @@ pub fn Bridge.unmount(edit self, id: SensorId, stamp: Stamp) {
   @replan_if_routed(id, stamp)
 }
 
+// Each mounted sensor's last report is its latest contact, and says just whom it hears.
+spec fn are_recorded(
+  reports: [CheckIn],
+  sensors: Map<SensorId, Sensor>,
+  survey: Survey,
+  now: Moment,
+) -> Bool {
+  every i, report in reports {
+    if sensors.get(report.id) is some(sensor)
+        and every later in i + 1..reports.size { reports[later].id != report.id } {
+      sensor.latest == Contact { at: now, report }
+        and every other: Address { survey.hears(report.id, other) == report.hears.has(other) }
+    }
+  }
+}
+
 // Reports from sensors that aren't mounted are left out. If the others show a collision in the
 // timetable, it's replaced at once.
 pub fn Bridge.check_in(edit self, gateway_hears: [Address], reports: [CheckIn], stamp: Stamp) {
@@ -121,8 +137,14 @@ pub fn Bridge.check_in(edit self, gateway_hears: [Address], reports: [CheckIn], 
         and reports.has(contact.report))
   }
 
+  // No report is dropped, which would leave an older one to stand for it.
+  claim every other: Address { @survey.hears(gateway, other) == gateway_hears.has(other) }
+  claim are_recorded(reports, @sensors, @survey, stamp.now)
+
   @survey.record(gateway, gateway_hears)
   for at, report in reports {
+    invariant every other: Address { @survey.hears(gateway, other) == gateway_hears.has(other) }
+    invariant are_recorded(reports[..at], @sensors, @survey, stamp.now)
     invariant every id, sensor in @sensors {
       if sensor.is_zeroed {
         sensor.latest?.report.boot == (old @sensors).get(id)?.latest?.report.boot

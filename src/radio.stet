@@ -28,7 +28,8 @@ fn pair(a: Address, b: Address) -> (Address, Address) {
 // Whether either radio has ever heard the other.
 pub fn Survey.in_range(self, a: Address, b: Address) -> Bool { @ever_in_range.has(pair(a, b)) }
 
-fn Survey.hears(self, listener: Address, speaker: Address) -> Bool {
+// Whether the speaker is in the listener's latest report.
+pub fn Survey.hears(self, listener: Address, speaker: Address) -> Bool {
   @hears_now.get(listener) is some(speakers) and speakers.has(speaker)
 }
 
@@ -42,6 +43,15 @@ pub fn Survey.record(edit self, listener: Address, speakers: [Address]) {
 
   claim every a: Address, b: Address {
     if (old self).in_range(a, b) { @in_range(a, b) }
+  }
+
+  // A report replaces the listener's last one, and a link needs the word of both its ends.
+  claim every a: Address, b: Address {
+    @hears(a, b) == if a == listener { speakers.has(b) } else { (old self).hears(a, b) }
+  }
+
+  claim every other: Address {
+    @has_link(listener, other) == (speakers.has(other) and @hears(other, listener))
   }
 
   @hears_now[listener] = Set.of(speakers)
