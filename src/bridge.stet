@@ -57,6 +57,11 @@ pub fn Bridge.new() -> Bridge { Bridge {} }
 // The time of a change, and the id to use if it leads to a new timetable.
 pub data Stamp { now: Moment, new_id: Text }
 
+// The gateway and the sensors know a timetable only by its id, so one that changes takes a new one.
+spec fn is_kept_or_renamed(before: Timetable?, after: Timetable?, stamp: Stamp) -> Bool {
+  identical(after, before) or after?.id == stamp.new_id
+}
+
 pub fn Bridge.has_sensor(self, address: Address) -> Bool {
   address != gateway and @sensors.has(address)
 }
@@ -65,7 +70,7 @@ pub fn Bridge.has_sensor(self, address: Address) -> Bool {
 pub fn Bridge.current_stage(self) -> Text? { @timetable?.brief.stage }
 
 pub fn Bridge.plan(edit self, brief: Brief, stamp: Stamp) {
-  claim @timetable?.brief == brief
+  claim @timetable?.brief == brief and @timetable?.id == stamp.new_id
 
   @timetable = Timetable(stamp.new_id, brief, @sensors, @survey, stamp.now)
 }
@@ -77,6 +82,7 @@ fn Bridge.replan_if_routed(edit self, id: SensorId, stamp: Stamp) {
 // Adds a sensor, or moves it to another beam, where it starts afresh.
 pub fn Bridge.mount(edit self, id: SensorId, beam: Beam, stamp: Stamp) {
   claim @sensors.get(id)?.beam == beam
+  claim is_kept_or_renamed(old @timetable, @timetable, stamp)
 
   if @sensors.get(id)?.beam == beam { return }
   @sensors[id] = Sensor { beam }
@@ -85,6 +91,7 @@ pub fn Bridge.mount(edit self, id: SensorId, beam: Beam, stamp: Stamp) {
 
 pub fn Bridge.unmount(edit self, id: SensorId, stamp: Stamp) {
   claim not @sensors.has(id)
+  claim is_kept_or_renamed(old @timetable, @timetable, stamp)
   claim every a: Address, b: Address {
     @survey.in_range(a, b) == ((old @survey).in_range(a, b) and a != id and b != id)
   }
@@ -113,6 +120,8 @@ spec fn are_recorded(
 // Reports from sensors that aren't mounted are left out. If the others show a collision in the
 // timetable, it's replaced at once.
 pub fn Bridge.check_in(edit self, gateway_hears: [Address], reports: [CheckIn], stamp: Stamp) {
+  claim is_kept_or_renamed(old @timetable, @timetable, stamp)
+
   // Every neighbor that's reported becomes known.
   claim every heard in gateway_hears { @survey.in_range(gateway, heard) }
   claim every report in reports {
