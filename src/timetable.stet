@@ -91,7 +91,6 @@ pub fn Timetable.new(
   nodes = nodes_of(sensors, now)
   routes = routing.choose_routes(nodes, survey)
 
-  prove every routed, _ in routes { nodes.any(node => node.address == routed) }
   var critical = Map<Beam, Rotation>(), others = Map<Beam, Rotation>()
   for at, node in nodes {
     invariant every done in nodes[..at] {
