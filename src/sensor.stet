@@ -36,8 +36,8 @@ const silent_after = 30s
 const min_battery_percent = 20
 const max_missed_percent = 20
 
-// A check-in can lie in the future if the clock was set back, and mustn't count until it catches
-// up.
+// A check-in can lie just ahead of `now` if it raced with a read, and then it counts. One that's 30
+// seconds ahead or more, as after the clock was set back, doesn't.
 pub fn Sensor.is_responding(self, now: Moment) -> Bool {
   @latest is some(contact) and now - silent_after < contact.at < now + silent_after
 }
