@@ -64,7 +64,19 @@ fn Team.ready_stage(self, beam: Str) -> Text {
   stage
 }
 
-fn Team.status(self, stage: Str) -> Text { @captain.get("{stage}/readiness").text_at("status") }
+// Checks these sensors in, and zeroes them.
+fn Team.switch_on(self, reports: [CheckIn]) {
+  _ = @check_in(reports)
+  for report in reports {
+    expect @captain.post("/sensors/{report.id}/zero", "").status() == 204
+  }
+}
+
+// Returns the new timetable's id.
+fn Team.plan(self, stage: Str) -> Text { @captain.post("{stage}/timetable", `{}`).text_at("id") }
+
+fn Team.readiness(self, stage: Str) -> Reply { @captain.get("{stage}/readiness") }
+fn Team.status(self, stage: Str) -> Text { @readiness(stage).text_at("status") }
 
 test "a sensor needs an address and a beam's name" with scenarios {
   with_server(() => {
@@ -320,6 +332,42 @@ test "a stage stops being ready when its sensors fall silent" with scenarios {
     wait(30s)
     expect team.status(stage) == "not_ready"
     expect team.captain.post("{stage}/load", "").text_at("error") == "not_ready"
+  })
+}
+
+test "a sensor on the old timetable holds up the load until it switches, stops or falls silent"
+    with scenarios {
+  with_server(() => {
+    team = new_team("ann", ["deck", "leg"])
+    team.switch_on([healthy(1, [0]), healthy(2, [0])])
+    earlier = team.plan(team.add_stage(["leg"]))
+    _ = team.check_in([running(earlier, 1, [0]), running(earlier, 2, [0])])
+
+    stage = team.add_stage(["deck"])
+    current = team.plan(stage)
+    switched = running(current, 1, [0])
+    _ = team.check_in([switched, running(earlier, 2, [0])])
+    report = team.readiness(stage)
+    expect report.text_at("status") == "not_ready"
+    expect report.json_at("on_old_timetable") == "[2]" and report.json_at("uncovered_beams") == "[]"
+    refusal = team.captain.post("{stage}/load", "")
+    expect refusal.status() == 409 and refusal.text_at("error") == "not_ready"
+
+    match each("switches", "stops", "falls silent") {
+      "switches" => _ = team.check_in([switched, running(current, 2, [0])])
+      "stops" => _ = team.check_in([switched, healthy(2, [0])])
+      else => for _ in 0..2 {
+        wait(15s)
+        _ = team.check_in([switched])
+      }
+    }
+
+    expect team.status(stage) == "ready"
+    expect team.readiness(stage).json_at("on_old_timetable") == "[]"
+    expect team.captain.post("{stage}/load", "").status() == 204
+
+    _ = team.check_in([switched, running(earlier, 2, [0])])
+    expect team.status(stage) == "loaded"
   })
 }
 
