@@ -495,6 +495,7 @@ type Step =
   | delete(Radio)
   | restart(Radio)
   | overhear(Radio, Radio)
+  | fall_behind(Radio)
   | zero(Radio)
   | plan(Weight)
   | check_in
@@ -574,6 +575,7 @@ fn Lab.take_step(edit self, step: Step) {
       @report(id, runs: none)
     }
     :overhear(id, other) => @report(id, @served()?.id, [other])
+    :fall_behind(id) => @report(id, runs: "an old timetable")
     :zero(id) => {
       status = captain.post("/sensors/{id}/zero", "").status()
       edit noted = @sensors.get(id) else {
@@ -615,10 +617,19 @@ fn Lab.is_getting_through(self, route: [Address], timetable: Str) -> Bool {
   }
 }
 
+fn Lab.out_of_step(self) -> List<Address> {
+  current = @served()?.id
+  @sensors.keys().sorted().filter(id => {
+    noted = @sensors[id]
+    noted.is_responding() and noted.runs is not none and noted.runs != current
+  })
+}
+
 fn Lab.status(self, weight: Weight) -> Text {
   if @loaded.has(weight) { return "loaded" }
   served = @served() else return "needs_timetable"
   if "/stages/{served.stage}" != @stages[Int(weight)] { return "needs_timetable" }
+  if not @out_of_step().is_empty() { return "not_ready" }
 
   covered = served.sensors
     .filter(given => given.readings_per_frame > 0 and @sensors[given.id].is_zeroed)

@@ -149,6 +149,14 @@ pub fn is_covered(bridge: Bridge, beam: Beam, now: Moment) -> Bool {
   false
 }
 
+// Such a sensor could be speaking in any slot, whatever its beam and whether or not it has a route.
+pub spec fn runs_another_timetable(bridge: Bridge, id: SensorId, now: Moment) -> Bool {
+  bridge.sensors.get(id)?.latest is some(Contact { at, report })
+    and now - 30s < at < now + 30s
+    and report.timetable is some(named)
+    and bridge.timetable?.id != named
+}
+
 // This is never stored, since a sensor can fall silent without anything being saved.
 pub fn is_ready(bridge: Bridge, stage_id: Str, critical_beams: [Beam], now: Moment) -> Bool {
   claim if result {
@@ -159,9 +167,14 @@ pub fn is_ready(bridge: Bridge, stage_id: Str, critical_beams: [Beam], now: Mome
     every beam in critical_beams { is_watched(bridge, beam, now) }
   }
 
+  claim if result {
+    every id: SensorId { not runs_another_timetable(bridge, id, now) }
+  }
+
   // That takes working relays too, and nothing else holds a stage back.
   claim result
     == (bridge.timetable?.brief.stage == stage_id
+      and (every id: SensorId { not runs_another_timetable(bridge, id, now) })
       and every beam in critical_beams { is_reporting(bridge, beam, now) })
 
   bridge.current_stage() == stage_id and critical_beams.all(beam => is_covered(bridge, beam, now))
