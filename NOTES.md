@@ -5,7 +5,6 @@
 - **Who says that a sensor is zeroed, and for how long?** The captain does. A zero lasts from stage to stage, since zeroing under load would hide the strain that's already there. A sensor that's replaced in the middle of a test can still be zeroed, and its offset is left to the team.
 - **Are the thresholds right for the team's radios?** The spec gives none. Silent is 30 seconds without a check-in, a low battery is under 20%, and too many missed messages is over 20%.
 - **How do check-ins travel?** They're taken to go outside the timetable, since a new sensor has no slot yet. Every slot carries one reading over one hop.
-- **Should loading wait until every sensor has the new timetable?** It waits only for one sensor on each critical beam, and its relays. Another that's still on an old timetable could talk over them, even in every one of their slots, and is shown to the captain as `timetable_unconfirmed` or `no_route`. Waiting for it would let any one sensor hold up the test.
 - **Do "the most readings" go to a beam, or to each of its sensors?** To the beam, whose sensors share them, even those that aren't zeroed or missed every message. So if only one of a critical beam's five sensors works, fewer readings arrive from it than from another beam. They could go to its working sensors alone, but a mended one would then need a new timetable.
 - **Should a sensor that sends nothing cover its beam?** It does, if it checks in with `messages_sent` at 0, since it may not have had its turn yet. Such a report also clears `missed_every_message`. Loading could wait for a reading to arrive instead.
 - **Who is to blame for lost messages?** The sensor that reports them, unless it's cut off now. So a good one is listed for replacement if its relay loses only some messages, or if its latest counts are from a route that has since been mended. And if the gateway stops, every sensor is listed as silent. Telling these apart would take counts for each hop and timetable, and a status for the gateway.
@@ -15,7 +14,7 @@
 ## What must always hold
 1. Transmissions that are known to interfere never share a time slot, even if we learn of it after the timetable was made.
 2. Every relay has enough slots to forward what it receives, as well as its own readings.
-3. A stage is ready only when each critical beam has a zeroed, responding sensor on the current timetable.
+3. A stage is ready only when each critical beam has a zeroed, responding sensor on the current timetable, and no responding sensor runs another.
 4. A weight is recorded as loaded only while its stage is ready, with the time that it went on, and that record never changes.
 5. Critical beams get the most readings.
 6. No team sees or changes another team's test, and a gateway can't act as the captain.
@@ -28,9 +27,10 @@
 - A timetable includes the sensors that are responding when it's made, whether or not they're zeroed.
 - The service replaces the timetable by itself only when a check-in shows a collision in it, or a sensor on it is moved or deleted. For a new sensor or a broken route, the captain plans again. Every new timetable has to be confirmed again.
 - Missed messages don't put a sensor on the list to replace while the timetable gives it no route, its route is broken, or one of its relays isn't running the timetable. Before the first timetable, they do.
-- A sensor that's moved loses its last check-in. So the timetable that replaces the old one leaves it out, along with any sensor that only it could relay for.
+- A sensor that's moved loses its last check-in. So the timetable that replaces the old one leaves it out, along with any sensor that only it could relay for, and it isn't in `on_old_timetable` until it checks in again.
+- Before the first timetable, any that a responding sensor names puts it in `on_old_timetable`.
 - To replace a sensor with one at the same address, delete it and mount it again, since the new one's `boot` could match the old one's.
-- A report from a sensor that isn't mounted is ignored, and named in the reply. A batch with a bad report, or the same sensor twice, is refused whole.
+- A report from a sensor that isn't mounted is ignored, whatever timetable it runs, and named in the reply. A batch with a bad report, or the same sensor twice, is refused whole.
 - A check-in is dated when it reaches the service, so a gateway mustn't send ones that it has held back.
 - Stages may be planned and loaded in any order. A stage can't be deleted once it's loaded, or while the timetable is its own. A team has at most 10,000.
 - Making a key or deleting the account needs the `password` too, from ten minutes after logging in.

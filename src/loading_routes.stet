@@ -34,6 +34,7 @@ pub data Trouble { id: SensorId, beam: Beam, critical: Bool, problems: List<Prob
 pub data Report is Json {
   status: Status,
   uncovered_beams: List<Beam>,
+  on_old_timetable: List<SensorId>,
   needs_zeroing: List<SensorId>,
   needs_replacement: List<SensorId>,
   needs_new_timetable: List<SensorId>,
@@ -51,6 +52,10 @@ fn report_on(bridge: Bridge, stage_id: Str, stage: Stage, now: Moment) -> Report
   claim every beam: Beam {
     result.uncovered_beams.has(beam)
       == (stage.critical_beams.has(beam) and not readiness.is_covered(bridge, beam, now))
+  }
+
+  claim every id: SensorId {
+    result.on_old_timetable.has(id) == readiness.runs_another_timetable(bridge, id, now)
   }
 
   claim every id: SensorId {
@@ -75,6 +80,7 @@ fn report_on(bridge: Bridge, stage_id: Str, stage: Stage, now: Moment) -> Report
     uncovered_beams: stage.critical_beams.filter(
       beam => not readiness.is_covered(bridge, beam, now)
     ),
+    on_old_timetable: readiness.on_old_timetable(bridge, now),
     needs_zeroing: needing(bridge, :zero, now),
     needs_replacement: needing(bridge, :replace, now),
     needs_new_timetable: needing(bridge, :replan, now),

@@ -641,6 +641,9 @@ fn Lab.status(self, weight: Weight) -> Text {
 fn Lab.expect_agreement(self) {
   for weight in Weight.all { expect @team.status(@stages[Int(weight)]) == @status(weight) }
 
+  report = @team.readiness(@stages[0])
+  expect report.json_at("on_old_timetable") == json.encode(@out_of_step())
+
   listed = @team.captain.get("/sensors")
   expect listed.int_at("sensors.size") == @sensors.size
   for i, id in @sensors.keys().sorted() {

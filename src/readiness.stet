@@ -157,6 +157,18 @@ pub spec fn runs_another_timetable(bridge: Bridge, id: SensorId, now: Moment) ->
     and bridge.timetable?.id != named
 }
 
+pub fn on_old_timetable(bridge: Bridge, now: Moment) -> List<SensorId> {
+  claim every id: SensorId { result.has(id) == runs_another_timetable(bridge, id, now) }
+
+  bridge.sensors.keys()
+    .filter(id => {
+      sensor = bridge.sensors[id]
+      named = sensor.latest?.report.timetable else return false
+      sensor.is_responding(now) and bridge.timetable?.id != named
+    })
+    .sorted()
+}
+
 // This is never stored, since a sensor can fall silent without anything being saved.
 pub fn is_ready(bridge: Bridge, stage_id: Str, critical_beams: [Beam], now: Moment) -> Bool {
   claim if result {
@@ -177,5 +189,7 @@ pub fn is_ready(bridge: Bridge, stage_id: Str, critical_beams: [Beam], now: Mome
       and (every id: SensorId { not runs_another_timetable(bridge, id, now) })
       and every beam in critical_beams { is_reporting(bridge, beam, now) })
 
-  bridge.current_stage() == stage_id and critical_beams.all(beam => is_covered(bridge, beam, now))
+  bridge.current_stage() == stage_id
+    and on_old_timetable(bridge, now).is_empty()
+    and critical_beams.all(beam => is_covered(bridge, beam, now))
 }

@@ -73,6 +73,15 @@ test "a collision takes readiness away until the new timetable is confirmed" {
   expect problems(bridge, 2, noon) == [:timetable_unconfirmed] and not may_load(bridge)
 }
 
+test "a sensor on another timetable holds up the stage, with or without a route" {
+  var bridge = ready_bridge()
+  for id in [6, 5] { bridge.mount(id, "brace", at_noon("unused")) }
+  reports = [running("t0", 6, []), running("t0", 5, []), running("t0", 4, [3])]
+  bridge.check_in([1, 3], reports, at_noon("unused"))
+  expect on_old_timetable(bridge, noon) == [4, 5, 6]
+  expect is_covered(bridge, "deck", noon) and not may_load(bridge)
+}
+
 test "a sensor that's left out of the timetable says why" {
   var bridge = ready_bridge()
   bridge.plan(Brief { ..deck_brief, slot_count: 1 }, at_noon("t1"))

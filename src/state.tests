@@ -1,6 +1,6 @@
 // These tests break each rule in `State.rules` on purpose. The routes never do, so nothing else
 // would notice if a rule were weakened or removed.
-import ./samples { at_noon, noon, planned_bridge, ready_bridge }
+import ./samples { at_noon, noon, planned_bridge, ready_bridge, running }
 
 // Returns whether the rules let `team` make this edit to `before`.
 fn is_allowed(before: State, team: Str, make_edit: fn(edit State)) -> Bool {
@@ -91,6 +91,11 @@ test "a stage is loaded only while it's ready" {
   expect not is_allowed(before, "ann", load_first)
   put_bridge(edit before, ready_bridge())
   expect is_allowed(before, "ann", load_first)
+
+  var out_of_step = ready_bridge()
+  out_of_step.check_in([1, 3], [running("t0", 3, [0, 4])], at_noon("unused"))
+  put_bridge(edit before, out_of_step)
+  expect not is_allowed(before, "ann", load_first)
 }
 
 test "a load is dated when it's recorded" {
