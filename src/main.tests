@@ -371,6 +371,37 @@ test "a sensor on the old timetable holds up the load until it switches, stops o
   })
 }
 
+test "a sensor that has sent nothing doesn't cover its beam, but can relay" with scenarios {
+  with_server(() => {
+    team = new_team("ann", ["leg", "deck"])
+    team.switch_on([healthy(1, [0, 2]), healthy(2, [1])])
+    stage = team.add_stage(["deck"])
+    timetable = team.plan(stage)
+    (relay, critical) = (running(timetable, 1, [0, 2]), running(timetable, 2, [1]))
+    _ = team.check_in([relay, CheckIn { ..critical, messages_missed: each(0, 100) }])
+
+    _ = team.check_in([relay, CheckIn { ..critical, messages_sent: 0 }])
+    report = team.readiness(stage)
+    expect report.text_at("status") == "not_ready"
+    expect report.json_at("uncovered_beams") == `["deck"]`
+    expect report.json_at("sensors")
+      == `[{"id":2,"beam":"deck","critical":true,"problems":["nothing_sent"]}]`
+    for list in ["needs_zeroing", "needs_replacement", "needs_new_timetable"] {
+      expect report.json_at(list) == "[]"
+    }
+
+    expect team.captain.post("{stage}/load", "").text_at("error") == "not_ready"
+
+    _ = team.check_in([
+      CheckIn { ..relay, messages_sent: 0 },
+      CheckIn { ..critical, messages_sent: 1 },
+    ])
+    expect team.status(stage) == "ready"
+    expect team.readiness(stage).json_at("sensors")
+      == `[{"id":1,"beam":"leg","critical":false,"problems":["nothing_sent"]}]`
+  })
+}
+
 test "a load is listed with the time that it happened, however often it's sent" with scenarios {
   with_server(() => {
     team = new_team("ann", ["leg", "deck"])
