@@ -521,12 +521,20 @@ type Radio = SensorId where it <= 4
 type Part = deck | arch | leg
 type Weight = light | heavy
 
+table Traffic | sent: u32 | missed: u32 {
+  clear       | 100       | 0
+  idle        | 0         | 0
+  lossy       | 100       | 50
+  all_lost    | 100       | 100
+}
+
 type Step =
   | move(Radio, Part)
   | delete(Radio)
   | restart(Radio)
   | overhear(Radio, Radio)
   | fall_behind(Radio)
+  | count(Radio, Traffic)
   | zero(Radio)
   | plan(Weight)
   | check_in
@@ -547,7 +555,13 @@ data Hop { sender: Address, receiver: Address }
 data Given { id: SensorId, route: List<Address>, readings_per_frame: Int }
 data Served is json.Json { id: Text, stage: Text, sensors: List<Given>, slots: List<List<Hop>> }
 
-data Noted { beam: Text, is_zeroed: Bool = false, heard_at: Moment? = none, runs: Text? = none }
+data Noted {
+  beam: Text,
+  is_zeroed: Bool = false,
+  heard_at: Moment? = none,
+  runs: Text? = none,
+  traffic: Traffic = :clear,
+}
 
 fn Noted.is_responding(self) -> Bool { @heard_at is some(at) and Clock.now() - at < 30s }
 
@@ -573,15 +587,28 @@ fn Lab.note_neighbors(edit self, listener: Address, speakers: [Address]) {
   }
 }
 
-fn Lab.report(edit self, id: SensorId, runs: Text?, overheard: List<Address> = []) {
+fn Lab.report(
+  edit self,
+  id: SensorId,
+  runs: Text?,
+  overheard: List<Address> = [],
+  traffic: Traffic = :clear,
+) {
   hears = usual_neighbors[id] + overheard
-  report = CheckIn { ..healthy(id, hears), boot: @restarts.get(id) else 0, timetable: runs }
+  report = CheckIn {
+    ..healthy(id, hears),
+    boot: @restarts.get(id) else 0,
+    timetable: runs,
+    messages_sent: traffic.sent,
+    messages_missed: traffic.missed,
+  }
+
   batch = json.object().put("gateway_hears", usual_neighbors[0]).put("sensors", [report])
   expect @team.gateway.post("/check-ins", batch.finish()).status() == 200
 
   @note_neighbors(0, usual_neighbors[0])
   noted = @sensors.get(id) else return
-  @sensors[id] = Noted { ..noted, heard_at: Clock.now(), runs }
+  @sensors[id] = Noted { ..noted, heard_at: Clock.now(), runs, traffic }
   @note_neighbors(id, hears)
 }
 
@@ -607,6 +634,7 @@ fn Lab.take_step(edit self, step: Step) {
     }
     :overhear(id, other) => @report(id, @served()?.id, [other])
     :fall_behind(id) => @report(id, runs: "an old timetable")
+    :count(id, traffic) => @report(id, @served()?.id, traffic: traffic)
     :zero(id) => {
       status = captain.post("/sensors/{id}/zero", "").status()
       edit noted = @sensors.get(id) else {
@@ -644,6 +672,7 @@ fn Lab.is_getting_through(self, route: [Address], timetable: Str) -> Bool {
     @sensors.get(route[i - 1]) is some(noted)
       and noted.is_responding()
       and noted.runs == timetable
+      and noted.traffic is not :all_lost
       and @hears.has_all(Set.of([(route[i - 1], route[i]), (route[i], route[i - 1])]))
   }
 }
@@ -664,6 +693,7 @@ fn Lab.status(self, weight: Weight) -> Text {
 
   covered = served.sensors
     .filter(given => given.readings_per_frame > 0 and @sensors[given.id].is_zeroed)
+    .filter(given => @sensors[given.id].traffic is not :idle)
     .filter(given => @is_getting_through(given.route, served.id))
     .map(given => @sensors[given.id].beam)
   if weight.critical_beams().all(beam => covered.has(beam)) { "ready" } else { "not_ready" }

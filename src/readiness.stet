@@ -89,7 +89,8 @@ pub fn problems(bridge: Bridge, id: SensorId, now: Moment) -> List<Problem> {
   Problem.all.filter(problem => has_problem(bridge, id, bridge.sensors[id], problem, now))
 }
 
-// The spec's words: a zeroed, responding sensor on the current timetable.
+// The owner's words: a zeroed, responding sensor on the current timetable, whose latest report
+// shows that a message arrived.
 spec fn is_watched(bridge: Bridge, beam: Beam, now: Moment) -> Bool {
   any id, sensor in bridge.sensors {
     sensor.beam == beam
@@ -99,10 +100,11 @@ spec fn is_watched(bridge: Bridge, beam: Beam, now: Moment) -> Bool {
       and bridge.timetable is some(current)
       and contact.report.timetable == current.id
       and current.frame.readings(id) > 0
+      and contact.report.messages_missed < contact.report.messages_sent
   }
 }
 
-// Whether a sensor is responding, is running the timetable, and gets some of its messages through.
+// Whether a sensor is responding, is running the timetable, and hasn't missed every message.
 spec fn is_on_air(bridge: Bridge, address: Address, timetable: Str, now: Moment) -> Bool {
   address != gateway
     and bridge.sensors.get(address)?.latest is some(Contact { at, report })
@@ -121,13 +123,14 @@ spec fn has_working_route(bridge: Bridge, id: SensorId, now: Moment) -> Bool {
     }
 }
 
-// Whether a sensor on the beam is zeroed, and takes readings that can get to the gateway.
+// Whether a sensor on the beam is zeroed, and sends readings that can get to the gateway.
 spec fn is_reporting(bridge: Bridge, beam: Beam, now: Moment) -> Bool {
   any id, sensor in bridge.sensors {
     sensor.beam == beam
       and sensor.is_zeroed
       and bridge.timetable is some(current)
       and current.frame.readings(id) > 0
+      and sensor.latest?.report.messages_sent != 0
       and is_on_air(bridge, id, current.id, now)
       and has_working_route(bridge, id, now)
   }
