@@ -6,7 +6,6 @@
 - **Are the thresholds right for the team's radios?** The spec gives none. Silent is 30 seconds without a check-in, a low battery is under 20%, and too many missed messages is over 20%.
 - **How do check-ins travel?** They're taken to go outside the timetable, since a new sensor has no slot yet. Every slot carries one reading over one hop.
 - **Do "the most readings" go to a beam, or to each of its sensors?** To the beam, whose sensors share them, even those that aren't zeroed or missed every message. So if only one of a critical beam's five sensors works, fewer readings arrive from it than from another beam. They could go to its working sensors alone, but a mended one would then need a new timetable.
-- **Should a sensor that sends nothing cover its beam?** It does, if it checks in with `messages_sent` at 0, since it may not have had its turn yet. Such a report also clears `missed_every_message`. Loading could wait for a reading to arrive instead.
 - **Who is to blame for lost messages?** The sensor that reports them, unless it's cut off now. So a good one is listed for replacement if its relay loses only some messages, or if its latest counts are from a route that has since been mended. And if the gateway stops, every sensor is listed as silent. Telling these apart would take counts for each hop and timetable, and a status for the gateway.
 - **Should planning search harder when slots are scarce?** It fills them greedily, starting with each beam's lowest address, however far away that is. So a critical beam can get no reading though another timetable would fit them all, and the captain has to ask for more slots.
 - **May anyone who can reach the service sign up?** They may. Teams share its memory and take turns to write, and nothing limits how many there are.
@@ -14,7 +13,7 @@
 ## What must always hold
 1. Transmissions that are known to interfere never share a time slot, even if we learn of it after the timetable was made.
 2. Every relay has enough slots to forward what it receives, as well as its own readings.
-3. A stage is ready only when each critical beam has a zeroed, responding sensor on the current timetable, and no responding sensor runs another.
+3. A stage is ready only when each critical beam has a zeroed, responding sensor on the current timetable whose latest report shows that a message arrived, and no responding sensor runs another timetable.
 4. A weight is recorded as loaded only while its stage is ready, with the time that it went on, and that record never changes.
 5. Critical beams get the most readings.
 6. No team sees or changes another team's test, and a gateway can't act as the captain.

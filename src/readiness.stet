@@ -16,6 +16,7 @@ pub table Problem       | remedy: Remedy | disqualifies: Bool {
   no_slots              | :replan        | true
   route_broken          | :replan        | true
   timetable_unconfirmed | :wait          | true
+  nothing_sent          | :wait          | true
 }
 
 fn has_problem(
@@ -41,6 +42,10 @@ fn has_problem(
       and current.routes.get(id) is some(route)
       and not (sensor.runs(current.id)
         and all_relays(bridge, route, relay => relay.runs(current.id)))
+    :nothing_sent => sensor.sent_nothing()
+      and bridge.timetable is some(current)
+      and sensor.runs(current.id)
+      and current.frame.readings(id) > 0
   }
 }
 

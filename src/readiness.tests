@@ -30,8 +30,19 @@ test "every critical beam needs a sensor, on this stage's own timetable" {
 test "a weak sensor is to be replaced, but covers its beam while any message arrives" {
   weak = after_report(CheckIn { ..running("t1", 2, [1]), battery_percent: 5, messages_missed: 99 })
   expect problems(weak, 2, noon) == [:low_battery, :missing_messages] and may_load(weak)
-  expect may_load(after_report(CheckIn { ..running("t1", 2, [1]), messages_sent: 0 }))
+  expect not may_load(after_report(CheckIn { ..running("t1", 2, [1]), messages_sent: 0 }))
   expect not may_load(after_report(CheckIn { ..running("t1", 2, [1]), messages_missed: 100 }))
+}
+
+test "sending nothing is a problem only for a sensor that has readings and runs the timetable" {
+  idle = CheckIn { ..running("t1", 2, [1]), messages_sent: 0 }
+  expect problems(after_report(idle), 2, noon + 1m) == [:silent, :route_broken, :nothing_sent]
+  expect problems(after_report(CheckIn { ..idle, timetable: "t0" }), 2, noon)
+    == [:timetable_unconfirmed]
+
+  var bridge = after_report(idle)
+  bridge.plan(Brief { ..deck_brief, slot_count: 1 }, at_noon("t1"))
+  expect problems(bridge, 2, noon) == [:no_slots]
 }
 
 test "a relay that's cut off, or passes nothing on, breaks the route" {

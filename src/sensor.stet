@@ -69,4 +69,6 @@ pub fn Sensor.missed_every_message(self) -> Bool {
     and report.messages_missed == report.messages_sent
 }
 
+pub fn Sensor.sent_nothing(self) -> Bool { @latest?.report.messages_sent == 0 }
+
 pub fn Sensor.is_weak(self) -> Bool { @has_low_battery() or @misses_too_many() }
