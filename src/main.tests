@@ -203,6 +203,30 @@ test "each of a stage's critical beams gets its share" with scenarios {
   })
 }
 
+test "each sensor on a critical beam gets a whole share, whatever its health" with scenarios {
+  with_server(() => {
+    team = new_team("ann", ["deck", "deck", "deck", "deck", "deck", "leg"])
+    var reports = List.filled_by(6, i => healthy(i + 1, [0]))
+    if each(false, true) {
+      for edit report in reports[1..5] { report.messages_missed = 100 }
+    }
+
+    _ = team.check_in(reports)
+    planned = team.captain.post("{team.add_stage(["deck"])}/timetable", `{}`)
+    expect readings_in(planned) == [39, 38, 38, 38, 38, 9]
+  })
+}
+
+test "critical beams take turns within a round" with scenarios {
+  with_server(() => {
+    team = new_team("ann", ["deck", "deck", "deck", "chord"])
+    _ = team.check_in(List.filled_by(4, i => healthy(i + 1, [0])))
+    path = "{team.add_stage(["chord", "deck"])}/timetable"
+    expect readings_in(team.captain.post(path, `{"slot_count":2}`)) == [1, 0, 0, 1]
+    expect readings_in(team.captain.post(path, `{"slot_count":8}`)) == [2, 2, 2, 2]
+  })
+}
+
 test "a timetable that the service replaces keeps what the captain asked for" with scenarios {
   with_server(() => {
     team = new_team("ann", ["leg", "deck", "leg", "arch"])
