@@ -25,16 +25,15 @@ pub spec fn Timetable.delivers_every_reading(self) -> Bool {
   routing.is_tree(@routes) and @frame.follows(@routes) and @frame.forwards_in_time()
 }
 
-// Each critical beam that has a sensor with a route gets at least four times the readings of any
-// beam that isn't critical.
+// Each routed sensor on a critical beam gets at least four times the readings of any whole beam
+// that isn't critical.
 pub spec fn Timetable.favors_critical_beams(self, sensors: Map<SensorId, Sensor>) -> Bool {
   every id, sensor in sensors {
     every other: Beam {
       if @routes.has(id)
           and @brief.critical_beams.has(sensor.beam)
           and not @brief.critical_beams.has(other) {
-        sharing.beam_readings(@frame, sensor.beam, sensors)
-          >= 4 * sharing.beam_readings(@frame, other, sensors)
+        @frame.readings(id) >= 4 * sharing.beam_readings(@frame, other, sensors)
       }
     }
   }

@@ -149,6 +149,29 @@ test "nor do they on the largest bridge, with the fewest or the most slots" {
   check_rough_bridge(u64(each(0..6)), 255, each(1, 1_000))
 }
 
+test "in a round, the critical beams take turns by lowest address, each giving its next sensor" (
+  mounted: [(Part, Health); 8],
+) {
+  var sensors = Map<SensorId, Sensor>()
+  for index, (part, health) in reverse mounted {
+    sensors[index + 1] = sensor_in(health, index + 1, part.name)
+  }
+
+  brief = Brief { ..deck_brief, critical_beams: ["arch", "deck", "leg"] }
+  survey = linked(sensors.keys().map(id => (gateway, Address(id))))
+  Timetable { routes, frame, .. } = Timetable("t1", brief, sensors, survey, noon)
+
+  critical = routes.keys().sorted().filter(id => sensors[id].beam != "brace")
+  round = critical.sorted_by(id => {
+    up_to_it = critical.filter(other => other <= id and sensors[other].beam == sensors[id].beam)
+    (up_to_it.size, up_to_it[0])
+  })
+
+  for slot in 0..4 * round.size {
+    expect frame.slots[slot][0].sender == round[slot % round.size]
+  }
+}
+
 fn spread(counts: [Int]) -> Int { (counts.max() else 0) - (counts.min() else 0) }
 
 // Every sensor speaks straight to the gateway, so each slot holds exactly one reading.
