@@ -1,4 +1,4 @@
-// Shares a frame's slots among the beams, so that the critical ones get the most readings.
+// Shares a frame's slots among the sensors, so that those on critical beams get the most readings.
 part proofs/sharing
 
 import ./frame { Frame }
@@ -6,10 +6,10 @@ import ./radio { Address, Survey }
 import ./routing { Route }
 import ./sensor { Beam, Sensor, SensorId }
 
-// Each critical beam gets this many readings before another beam gets one.
+// Each sensor on a critical beam gets this many readings before another beam gets one.
 const critical_share = 4
 
-// The routes of one beam's sensors, which take its readings in turn.
+// The routes of one beam's sensors, in the order of their turns.
 pub type Rotation = List<Route>
 
 // Each sensor's route and beam, which only the claims need.
@@ -41,9 +41,10 @@ pub spec fn is_sound(frame: Frame, routes: Map<Address, Route>, survey: Survey) 
     and frame.follows(routes)
 }
 
+// Beams take their turns in the order of their map, and a beam's sensors in that of its rotation.
 pub fn fill_frame(
   slot_count: Size,
-  take critical: Map<Beam, Rotation>,
+  critical: Map<Beam, Rotation>,
   take others: Map<Beam, Rotation>,
   survey: Survey,
   layout: ProofOnly<Layout>,
@@ -56,85 +57,141 @@ pub fn fill_frame(
 
   claim result.slots.size == slot_count
   claim is_sound(result, layout.routes, survey)
-  claim every favored: Beam, other: Beam {
-    if (old critical).has(favored) and not (old critical).has(other) {
-      beam_readings(result, favored, layout.sensors)
-        >= 4 * beam_readings(result, other, layout.sensors)
+  claim every _, rotation in critical {
+    every route in rotation {
+      every other: Beam {
+        if not critical.has(other) {
+          result.readings(route[0]) >= 4 * beam_readings(result, other, layout.sensors)
+        }
+      }
     }
   }
 
-  claim every _, rotation in old critical {
+  claim every _, rotation in critical {
     every route in rotation { result.is_full_for(route, survey) }
   }
 
-  var frame = Frame(slot_count), rounds = 0
-  spec var full_rounds = 0
-  loop {
-    invariant every beam, rotation in critical {
-      drops_only_full((old critical)[beam], rotation, frame, survey)
-    }
-
-    // Every round is full until a critical beam runs out of room, and none is after that.
-    invariant full_rounds >= 0
-      and (full_rounds == rounds or any _, rotation in critical { rotation.is_empty() })
+  round = interleave(critical)
+  var frame = Frame(slot_count), with_room = copy round, full_rounds = 0
+  while not with_room.is_empty() {
+    invariant with_room == round or with_room.size < round.size
+    invariant every route in with_room { round.has(route) }
+    invariant drops_only_full(round, with_room, frame, survey)
+    invariant full_rounds >= 0 and every route in round { frame.readings(route[0]) >= full_rounds }
     invariant every beam: Beam {
-      if critical.has(beam) {
-        beam_readings(frame, beam, layout.sensors) >= full_rounds
-      } else {
+      if not critical.has(beam) {
         beam_readings(frame, beam, layout.sensors) <= full_rounds / 4
       }
     }
 
-    served = add_round(edit frame, edit critical, survey, layout)
-    if served == 0 { return frame }
-    rounds += 1
-    spec full_rounds += if served == critical.size { 1 } else { 0 }
+    with_room = read_each_sensor(edit frame, with_room, survey, layout)
 
-    // Once any critical beam is out of room, the other beams stop, or they could catch up with it.
-    if served == critical.size and rounds % critical_share == 0 {
-      _ = add_round(edit frame, edit others, survey, layout)
-    }
+    // Once a critical sensor is out of room, the other beams stop, or they could catch up with it.
+    if with_room.size < round.size { continue }
+    full_rounds += 1
+    if full_rounds % critical_share == 0 { read_each_beam(edit frame, edit others, survey, layout) }
   }
+
+  frame
 }
 
-// Gives one more reading to each beam that has room for it, and returns how many did.
-fn add_round(
+// Each beam's first route, then each one's second, and so on.
+fn interleave(beams: Map<Beam, Rotation>) -> List<Route> {
+  claim every route in result {
+    any _, rotation in beams { rotation.has(route) }
+  }
+
+  claim every _, rotation in beams {
+    every route in rotation { result.has(route) }
+  }
+
+  var routes = List<Route>(), place = 0
+  while beams.any((_, rotation) => place < rotation.size) {
+    invariant place >= 0 and every _, rotation in beams {
+      every at, route in rotation { at >= place or routes.has(route) }
+    }
+
+    for _, rotation in beams {
+      invariant every beam, given in beams {
+        every at, route in given {
+          if at < place or (at == place and not _rest.has(beam)) { routes.has(route) }
+        }
+      }
+
+      if place < rotation.size { routes.push(rotation[place]) }
+    }
+
+    place += 1
+  }
+
+  routes
+}
+
+// Books one more reading along each route that has room for it, and returns those routes.
+fn read_each_sensor(
+  edit frame: Frame,
+  routes: [Route],
+  survey: Survey,
+  layout: ProofOnly<Layout>,
+) -> List<Route> {
+  proved require is_sound(frame, layout.routes, survey)
+  proved require every route in routes { route.size >= 2 and layout.routes.get(route[0]) == route }
+  claim is_sound(frame, layout.routes, survey) and frame.slots.size == (old frame).slots.size
+  claim result == routes or result.size < routes.size
+  claim every route in result {
+    routes.has(route) and frame.readings(route[0]) > (old frame).readings(route[0])
+  }
+
+  claim every beam: Beam {
+    if every route in routes { not is_on(route[0], beam, layout.sensors) } {
+      beam_readings(frame, beam, layout.sensors) == beam_readings(old frame, beam, layout.sensors)
+    }
+  }
+
+  claim only_fills(old frame, frame, survey)
+  claim drops_only_full(routes, result, frame, survey)
+
+  var booked = List<Route>()
+  for at, route in routes {
+    invariant booked == routes[..at] or booked.size < at
+    invariant drops_only_full(routes[..at], booked, frame, survey)
+
+    spec earlier = frame
+    if frame.add_reading(route, survey) {
+      proof one_more_reading(earlier, frame, route[0], layout.sensors)
+      booked.push(route)
+    }
+  }
+
+  booked
+}
+
+// Gives one more reading to each beam that has room for it.
+fn read_each_beam(
   edit frame: Frame,
   edit beams: Map<Beam, Rotation>,
   survey: Survey,
   layout: ProofOnly<Layout>,
-) -> Int {
+) {
   proved require is_sound(frame, layout.routes, survey)
   proved require every beam, rotation in beams { layout.has_rotation(beam, rotation) }
   claim is_sound(frame, layout.routes, survey) and frame.slots.size == (old frame).slots.size
   claim every beam: Beam { beams.has(beam) == (old beams).has(beam) }
-  claim every beam, rotation in beams {
-    layout.has_rotation(beam, rotation) and if (old beams)[beam].is_empty() { rotation.is_empty() }
-  }
-
-  claim (result == beams.size) == every _, rotation in beams { not rotation.is_empty() }
+  claim every beam, rotation in beams { layout.has_rotation(beam, rotation) }
   claim every beam: Beam {
     beam_readings(frame, beam, layout.sensors)
       == beam_readings(old frame, beam, layout.sensors)
         + (if beams.get(beam) is some(rotation) and not rotation.is_empty() { 1 } else { 0 })
   }
 
-  claim stays_full(old frame, frame, survey)
+  claim only_fills(old frame, frame, survey)
   claim every beam, rotation in beams {
     drops_only_full((old beams)[beam], rotation, frame, survey)
   }
 
-  claim if result == 0 {
-    every _, rotation in beams { rotation.is_empty() }
-  }
-
-  var served = 0
   for beam, edit rotation in beams {
-    invariant stays_full(old frame, frame, survey)
+    invariant only_fills(old frame, frame, survey)
     invariant every done, left in beams { drops_only_full((old beams)[done], left, frame, survey) }
-    invariant served <= beams.size - _rest.size()
-    invariant (served == beams.size - _rest.size())
-      == every done, left in beams { _rest.has(done) or not left.is_empty() }
     invariant every other: Beam {
       beam_readings(frame, other, layout.sensors)
         == beam_readings(old frame, other, layout.sensors)
@@ -145,10 +202,8 @@ fn add_round(
           })
     }
 
-    if add_turn(edit frame, edit rotation, survey, proof_only(beam), layout) { served += 1 }
+    add_turn(edit frame, edit rotation, survey, proof_only(beam), layout)
   }
-
-  served
 }
 
 // A sensor whose reading doesn't fit leaves the rotation, since the frame only gets fuller.
@@ -158,18 +213,18 @@ fn add_turn(
   survey: Survey,
   beam: ProofOnly<Beam>,
   layout: ProofOnly<Layout>,
-) -> Bool {
+) {
   proved require is_sound(frame, layout.routes, survey), layout.has_rotation(beam, rotation)
   claim is_sound(frame, layout.routes, survey) and frame.slots.size == (old frame).slots.size
   claim layout.has_rotation(beam, rotation)
-  claim result == not rotation.is_empty() and rotation.size <= (old rotation).size
+  claim rotation.size <= (old rotation).size
   claim every other: Beam {
     beam_readings(frame, other, layout.sensors)
       == beam_readings(old frame, other, layout.sensors)
-        + (if result and other == beam { 1 } else { 0 })
+        + (if not rotation.is_empty() and other == beam { 1 } else { 0 })
   }
 
-  claim stays_full(old frame, frame, survey)
+  claim only_fills(old frame, frame, survey)
   claim drops_only_full(old rotation, rotation, frame, survey)
 
   while not rotation.is_empty() {
@@ -179,9 +234,7 @@ fn add_turn(
     if frame.add_reading(route, survey) {
       proof one_more_reading(old frame, frame, route[0], layout.sensors)
       rotation.push(route)
-      return true
+      return
     }
   }
-
-  false
 }

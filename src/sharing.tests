@@ -33,9 +33,9 @@ test "a critical beam gets four readings for each one of another beam" {
   expect readings(frame, [1, 2, 3, 4]) == [40, 40, 10, 10]
 }
 
-test "a beam's sensors share its readings" {
+test "a beam's sensors share its readings, unless it's critical" {
   frame = fill(30, [direct([1, 2])], [direct([3, 4, 5])], Survey())
-  expect readings(frame, [1, 2, 3, 4, 5]) == [12, 12, 2, 2, 2]
+  expect readings(frame, [1, 2, 3, 4, 5]) == [14, 13, 1, 1, 1]
 }
 
 test "when slots are scarce, each critical beam is read before any is read twice" {
@@ -46,6 +46,16 @@ test "when slots are scarce, each critical beam is read before any is read twice
 test "a nearby beam doesn't overtake a distant critical one" {
   frame = fill(12, [[[4, 3, 2, 1, 0]], direct([5])], [direct([6])], chain(4))
   expect readings(frame, [4, 5, 6]) == [3, 9, 0]
+}
+
+test "the other beams stop when one critical sensor is out of room, though its beam isn't" {
+  frame = fill(12, [[[4, 3, 2, 1, 0], [5, 0]]], [direct([6])], chain(4))
+  expect readings(frame, [4, 5, 6]) == [3, 9, 0]
+}
+
+test "a critical sensor that has no room still uses its beam's turn" {
+  frame = fill(3, [[[4, 3, 2, 1, 0], [5, 0]], direct([6])], [], chain(4))
+  expect readings(frame, [4, 5, 6]) == [0, 1, 2]
 }
 
 test "nothing is read if no critical beam can be" {

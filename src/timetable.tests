@@ -125,12 +125,16 @@ fn check_rough_bridge(seed: u64, sensor_count: SensorId, slot_count: SlotCount) 
   }
 
   reached = brief.critical_beams.filter(beam => readings.has(beam))
-  least = reached.map(beam => readings[beam]).min() else 0
+  critical = routes.keys().filter(id => reached.has(sensors[id].beam))
+  least = critical.map(id => frame.readings(id)).min() else 0
   expect readings.all((beam, count) => reached.has(beam) or 4 * count <= least)
+  if reached.is_empty() { return }
 
-  // Even if no slot could be shared, there's room for this many rounds.
-  if not reached.is_empty() {
-    expect least >= min(slot_count / reached.sum(beam => hops[beam]), 4)
+  // Even if no slot could be shared, there's room for this many rounds, or for each beam's first
+  // turn.
+  expect least >= min(slot_count / critical.sum(id => routes[id].size - 1), 4)
+  if slot_count >= reached.sum(beam => hops[beam]) {
+    expect reached.all(beam => readings[beam] > 0)
   }
 }
 
@@ -175,7 +179,7 @@ test "in a round, the critical beams take turns by lowest address, each giving i
 fn spread(counts: [Int]) -> Int { (counts.max() else 0) - (counts.min() else 0) }
 
 // Every sensor speaks straight to the gateway, so each slot holds exactly one reading.
-test "beams take their readings in turn, and so do a beam's sensors" (
+test "critical sensors take their readings in turn, as do the other beams and their sensors" (
   sensor_count: Dozens,
   beam_count: Dozens,
   critical_count: Dozens,
@@ -190,7 +194,7 @@ test "beams take their readings in turn, and so do a beam's sensors" (
   for beam in 0..min(beam_count, sensor_count) {
     counts = ids.filter(id => (id - 1) % beam_count == beam).map(id => Int(frame.readings(id)))
     expect spread(counts) <= 1
-    if beam < critical_count { critical.push(counts.sum()) } else { others.push(counts.sum()) }
+    if beam < critical_count { critical.extend(counts) } else { others.push(counts.sum()) }
   }
 
   expect critical.sum() + others.sum() == slot_count

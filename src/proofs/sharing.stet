@@ -24,18 +24,14 @@ proof fn one_more_reading(
   }
 }
 
-spec fn stays_full(earlier: Frame, frame: Frame, survey: Survey) -> Bool {
-  every route: Route {
+// No sensor loses a reading, and no route gains room.
+spec fn only_fills(earlier: Frame, frame: Frame, survey: Survey) -> Bool {
+  (every id: Address { frame.readings(id) >= earlier.readings(id) }) and every route: Route {
     if earlier.is_full_for(route, survey) { frame.is_full_for(route, survey) }
   }
 }
 
 // A route leaves its rotation only when the frame has no room for it.
-spec fn drops_only_full(
-  earlier: Rotation,
-  rotation: Rotation,
-  frame: Frame,
-  survey: Survey,
-) -> Bool {
+spec fn drops_only_full(earlier: [Route], rotation: [Route], frame: Frame, survey: Survey) -> Bool {
   every route in earlier { rotation.has(route) or frame.is_full_for(route, survey) }
 }
