@@ -426,6 +426,66 @@ test "a sensor that has sent nothing doesn't cover its beam, but can relay" with
   })
 }
 
+test "of a line of sensors that miss messages, only the one nearest the gateway is to be replaced"
+    with scenarios {
+  with_server(() => {
+    team = new_team("ann", ["leg", "leg", "deck"])
+    var reports: List<CheckIn> = [healthy(1, [0, 2]), healthy(2, [1, 3]), healthy(3, [2])]
+    team.switch_on(reports)
+    stage = team.add_stage(["deck"])
+    timetable = team.plan(stage)
+    (missed, status, to_replace) = each(
+      ([50, 50, 50], "ready", "[1]"),
+      ([50, 50, 100], "not_ready", "[1]"),
+      ([20, 50, 50], "ready", "[2]"),
+      ([21, 0, 50], "ready", "[1]"),
+    )
+
+    for i, edit report in reports {
+      report.timetable = timetable
+      report.messages_missed = u32(missed[i])
+    }
+
+    _ = team.check_in(reports)
+    shown = team.readiness(stage)
+    expect shown.text_at("status") == status
+    expect shown.json_at("needs_replacement") == to_replace
+    expect shown.body.count("missing_messages") == missed.count(count => count > 20)
+  })
+}
+
+test "silence puts no sensor on the list to replace while the gateway is silent too"
+    with scenarios {
+  with_server(() => {
+    team = new_team("ann", ["deck", "leg"])
+    team.switch_on([healthy(1, [0]), healthy(2, [0])])
+    stage = team.add_stage(["deck"])
+    timetable = team.plan(stage)
+    _ = team.check_in([
+      running(timetable, 1, [0]),
+      CheckIn { ..running(timetable, 2, [0]), battery_percent: 10 },
+    ])
+
+    wait(30s)
+    expect team.check_in([healthy(1, [0]), healthy(1, [0])]).status() == 400
+    stopped = team.readiness(stage)
+    expect stopped.json_at("needs_replacement") == "[2]"
+    expect stopped.text_at("status") == "not_ready" and stopped.json_at("gateway_silent") == "true"
+    expect stopped.json_at("sensors.0.problems") == `["silent"]`
+    expect stopped.json_at("sensors.1.problems") == `["silent","low_battery"]`
+
+    _ = team.check_in([])
+    if each(false, true) {
+      kill()
+      start([])
+    }
+
+    resumed = team.readiness(stage)
+    expect resumed.json_at("gateway_silent") == "false"
+    expect resumed.json_at("needs_replacement") == "[1,2]"
+  })
+}
+
 test "a load is listed with the time that it happened, however often it's sent" with scenarios {
   with_server(() => {
     team = new_team("ann", ["leg", "deck"])
