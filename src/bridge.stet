@@ -1,13 +1,14 @@
 // One team's bridge: its sensors, what they hear, and the timetable that they should be running.
 import server/store
 import ./radio { Address, gateway, Survey }
-import ./sensor { Beam, CheckIn, Contact, Sensor, SensorId }
+import ./sensor { Beam, CheckIn, Contact, is_recent, Sensor, SensorId }
 import ./timetable { Brief, Timetable }
 
 pub type Bridge {
   pub readonly sensors: Map<SensorId, Sensor> = Map(),
   pub readonly survey: Survey = Survey(),
   pub readonly timetable: Timetable? = none,
+  pub readonly last_batch_at: Moment? = none,
 }
   // This is about all that's known now, and not just when the timetable was made.
   claim if @timetable is some(current) { current.frame.is_collision_free(@survey) }
@@ -33,6 +34,9 @@ pub type Bridge {
       sensor.latest is none or sensor.latest == (old @sensors).get(id)?.latest
     }
   }
+
+  // So is the gateway.
+  claim every method except [check_in] { @last_batch_at == old @last_batch_at }
 
   // A change either makes a good timetable, or keeps the old one and leaves its sensors in place.
   claim every method {
@@ -68,6 +72,14 @@ pub fn Bridge.has_sensor(self, address: Address) -> Bool {
 
 // The stage that the timetable was made for.
 pub fn Bridge.current_stage(self) -> Text? { @timetable?.brief.stage }
+
+pub fn Bridge.is_gateway_silent(self, now: Moment) -> Bool {
+  claim if @last_batch_at is some(at) { result == not (now - 30s < at < now + 30s) }
+
+  // A bridge that was saved before batches were dated has only its sensors' check-ins to go by.
+  at = @last_batch_at else return not @sensors.any((_, sensor) => sensor.is_responding(now))
+  not is_recent(at, now)
+}
 
 pub fn Bridge.plan(edit self, brief: Brief, stamp: Stamp) {
   claim @timetable?.brief == brief and @timetable?.id == stamp.new_id
@@ -121,6 +133,7 @@ spec fn are_recorded(
 // timetable, it's replaced at once.
 pub fn Bridge.check_in(edit self, gateway_hears: [Address], reports: [CheckIn], stamp: Stamp) {
   claim is_kept_or_renamed(old @timetable, @timetable, stamp)
+  claim @last_batch_at == stamp.now
 
   // Every neighbor that's reported becomes known.
   claim every heard in gateway_hears { @survey.in_range(gateway, heard) }
@@ -150,6 +163,7 @@ pub fn Bridge.check_in(edit self, gateway_hears: [Address], reports: [CheckIn], 
   claim every other: Address { @survey.hears(gateway, other) == gateway_hears.has(other) }
   claim are_recorded(reports, @sensors, @survey, stamp.now)
 
+  @last_batch_at = stamp.now
   @survey.record(gateway, gateway_hears)
   for at, report in reports {
     invariant every other: Address { @survey.hears(gateway, other) == gateway_hears.has(other) }

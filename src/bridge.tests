@@ -46,3 +46,15 @@ test "zeroing marks one sensor, and the mark outlasts other changes to the bridg
   bridge.plan(deck_brief, at_noon("t5"))
   expect bridge.sensors.keys().filter(id => bridge.sensors[id].is_zeroed) == [2]
 }
+
+test "the gateway is silent before its first batch, and 30 seconds after its latest" {
+  var bridge = Bridge()
+  expect bridge.is_gateway_silent(noon)
+  bridge.check_in([], [], at_noon("unused"))
+  expect not bridge.is_gateway_silent(noon + 29_999ms) and bridge.is_gateway_silent(noon + 30s)
+}
+
+test "a bridge that was saved with no batch's date goes by its sensors' check-ins" {
+  bridge = Bridge { ..planned_bridge(), last_batch_at: none }
+  expect not bridge.is_gateway_silent(noon + 29_999ms) and bridge.is_gateway_silent(noon + 30s)
+}

@@ -33,6 +33,7 @@ pub data Trouble { id: SensorId, beam: Beam, critical: Bool, problems: List<Prob
 
 pub data Report is Json {
   status: Status,
+  gateway_silent: Bool,
   uncovered_beams: List<Beam>,
   on_old_timetable: List<SensorId>,
   needs_zeroing: List<SensorId>,
@@ -49,6 +50,7 @@ fn needing(bridge: Bridge, remedy: Remedy, now: Moment) -> List<SensorId> {
 
 fn report_on(bridge: Bridge, stage_id: Str, stage: Stage, now: Moment) -> Report {
   claim result.status == status_of(bridge, stage_id, stage, now)
+  claim result.gateway_silent == bridge.is_gateway_silent(now)
   claim every beam: Beam {
     result.uncovered_beams.has(beam)
       == (stage.critical_beams.has(beam) and not readiness.is_covered(bridge, beam, now))
@@ -77,6 +79,7 @@ fn report_on(bridge: Bridge, stage_id: Str, stage: Stage, now: Moment) -> Report
 
   Report {
     status: status_of(bridge, stage_id, stage, now),
+    gateway_silent: bridge.is_gateway_silent(now),
     uncovered_beams: stage.critical_beams.filter(
       beam => not readiness.is_covered(bridge, beam, now)
     ),

@@ -38,8 +38,10 @@ const max_missed_percent = 20
 
 // A check-in can lie just ahead of `now` if it raced with a read, and then it counts. One that's 30
 // seconds ahead or more, as after the clock was set back, doesn't.
+pub fn is_recent(at: Moment, now: Moment) -> Bool { now - silent_after < at < now + silent_after }
+
 pub fn Sensor.is_responding(self, now: Moment) -> Bool {
-  @latest is some(contact) and now - silent_after < contact.at < now + silent_after
+  @latest is some(contact) and is_recent(contact.at, now)
 }
 
 // A sensor loses its zero when it restarts.
