@@ -622,6 +622,7 @@ type Step =
   | zero(Radio)
   | plan(Weight)
   | check_in
+  | empty_batch
   | load(Weight)
   | pause
   | crash
@@ -657,6 +658,7 @@ data Lab {
   hears: Set<(Address, Address)> = Set(),
   ever_heard: Set<(Address, Address)> = Set(),
   loaded: Set<Weight> = Set(),
+  last_batch_at: Moment? = none,
 }
 
 fn Lab.served(self) -> Served? {
@@ -669,6 +671,13 @@ fn Lab.note_neighbors(edit self, listener: Address, speakers: [Address]) {
     @hears.add((listener, speaker))
     @ever_heard.extend([(listener, speaker), (speaker, listener)])
   }
+}
+
+fn Lab.send_batch(edit self, reports: [CheckIn]) {
+  batch = json.object().put("gateway_hears", usual_neighbors[0]).put("sensors", reports)
+  expect @team.gateway.post("/check-ins", batch.finish()).status() == 200
+  @note_neighbors(0, usual_neighbors[0])
+  @last_batch_at = Clock.now()
 }
 
 fn Lab.report(
@@ -687,10 +696,7 @@ fn Lab.report(
     messages_missed: traffic.missed,
   }
 
-  batch = json.object().put("gateway_hears", usual_neighbors[0]).put("sensors", [report])
-  expect @team.gateway.post("/check-ins", batch.finish()).status() == 200
-
-  @note_neighbors(0, usual_neighbors[0])
+  @send_batch([report])
   noted = @sensors.get(id) else return
   @sensors[id] = Noted { ..noted, heard_at: Clock.now(), runs, traffic }
   @note_neighbors(id, hears)
@@ -737,6 +743,7 @@ fn Lab.take_step(edit self, step: Step) {
       runs = @served()?.id
       for id in 1..=4 { @report(id, runs) }
     }
+    :empty_batch => @send_batch([])
     :load(weight) => {
       may_load = @status(weight) == "ready"
       expect captain.post("{@stages[Int(weight)]}/load", "").status()
@@ -783,11 +790,28 @@ fn Lab.status(self, weight: Weight) -> Text {
   if weight.critical_beams().all(beam => covered.has(beam)) { "ready" } else { "not_ready" }
 }
 
+fn Lab.hears_gateway(self) -> Bool { @last_batch_at is some(at) and Clock.now() - at < 30s }
+
+fn Lab.is_to_blame(self, id: Address) -> Bool {
+  noted = @sensors[id]
+  if @hears_gateway() and not noted.is_responding() { return true }
+  if noted.traffic.missed == 0 { return false }
+
+  served = @served() else return true
+  route = served.sensors.first_where(given => given.id == id)?.route else return false
+  @hears.has_all(Set.of([(id, route[1]), (route[1], id)]))
+    and @is_getting_through(route[1..], served.id)
+    and route[1..route.size - 1].all(relay => @sensors[relay].traffic.missed == 0)
+}
+
 fn Lab.expect_agreement(self) {
   for weight in Weight.all { expect @team.status(@stages[Int(weight)]) == @status(weight) }
 
   report = @team.readiness(@stages[0])
   expect report.json_at("on_old_timetable") == json.encode(@out_of_step())
+  expect report.json_at("gateway_silent") == "{not @hears_gateway()}"
+  expect report.json_at("needs_replacement")
+    == json.encode(@sensors.keys().sorted().filter(id => @is_to_blame(id)))
 
   listed = @team.captain.get("/sensors")
   expect listed.int_at("sensors.size") == @sensors.size

@@ -77,14 +77,28 @@ fn is_cut_off(bridge: Bridge, id: SensorId, now: Moment) -> Bool {
   is_route_broken(bridge, id, now) or not all_relays(bridge, route, relay => relay.runs(current.id))
 }
 
-// Whether something is wrong with the sensor itself. Lost messages show that only if its route
-// would have carried them, or if there are no routes yet to blame.
+// Whether something is wrong with the sensor itself. Silence shows that only if the gateway is
+// heard. Lost messages do only if its route would have carried them, or there are no routes yet.
 pub spec fn is_faulty(bridge: Bridge, id: SensorId, now: Moment) -> Bool {
-  Contact { at, report } = bridge.sensors.get(id)?.latest else return true
-  not (now - 30s < at < now + 30s)
+  is_gateway_heard = not bridge.is_gateway_silent(now)
+  Contact { at, report } = bridge.sensors.get(id)?.latest else return is_gateway_heard
+  (is_gateway_heard and not (now - 30s < at < now + 30s))
     or report.battery_percent < 20
-    or (5 * report.messages_missed > report.messages_sent
-      and (bridge.timetable is none or has_working_route(bridge, id, now)))
+    or (is_lossy(bridge, id)
+      and (bridge.timetable is none or has_working_route(bridge, id, now))
+      and not is_behind_lossy_relay(bridge, id))
+}
+
+spec fn is_lossy(bridge: Bridge, address: Address) -> Bool {
+  address != gateway
+    and bridge.sensors.get(address)?.latest?.report is some(report)
+    and 5 * report.messages_missed > report.messages_sent
+}
+
+spec fn is_behind_lossy_relay(bridge: Bridge, id: SensorId) -> Bool {
+  bridge.timetable is some(current)
+    and current.routes.get(id) is some(route)
+    and any hop in 1..route.size { is_lossy(bridge, route[hop]) }
 }
 
 pub fn problems(bridge: Bridge, id: SensorId, now: Moment) -> List<Problem> {
