@@ -5,7 +5,6 @@
 - **Who says that a sensor is zeroed, and for how long?** The captain does. A zero lasts from stage to stage, since zeroing under load would hide the strain that's already there. A sensor that's replaced in the middle of a test can still be zeroed, and its offset is left to the team.
 - **Are the thresholds right for the team's radios?** The spec gives none. Silent is 30 seconds without a check-in, a low battery is under 20%, and too many missed messages is over 20%.
 - **How do check-ins travel?** They're taken to go outside the timetable, since a new sensor has no slot yet. Every slot carries one reading over one hop.
-- **Who is to blame for lost messages?** The sensor that reports them, unless it's cut off now. So a good one is listed for replacement if its relay loses only some messages, or if its latest counts are from a route that has since been mended. And if the gateway stops, every sensor is listed as silent. Telling these apart would take counts for each hop and timetable, and a status for the gateway.
 - **Should planning search harder when slots are scarce?** It fills them greedily, starting with each beam's lowest address, however far away that is. So a critical beam can get no reading though another timetable would fit them all, and the captain has to ask for more slots.
 - **May anyone who can reach the service sign up?** They may. Teams share its memory and take turns to write, and nothing limits how many there are.
 
@@ -16,7 +15,7 @@
 4. A weight is recorded as loaded only while its stage is ready, with the time that it went on, and that record never changes.
 5. Critical beams get the most readings. In a new timetable, each routed sensor on one gets at least four times those of any whole beam that isn't critical.
 6. No team sees or changes another team's test, and a gateway can't act as the captain.
-7. The captain sees which sensors to zero or replace, and isn't told to replace one for being cut off.
+7. The captain sees which sensors to zero or replace, and isn't told to replace one for being cut off, for the gateway's silence, or for a relay's losses.
 
 ## Other rules
 - A link needs both ends to have heard each other in their latest reports. One report from either end shows interference, which is remembered until one of the two sensors is deleted.
@@ -26,7 +25,7 @@
 - A saved timetable stays until it's replaced, even one whose readings were shared by beam.
 - A timetable includes the sensors that are responding when it's made, whether or not they're zeroed.
 - The service replaces the timetable by itself only when a check-in shows a collision in it, or a sensor on it is moved or deleted. For a new sensor or a broken route, the captain plans again. Every new timetable has to be confirmed again.
-- Missed messages don't put a sensor on the list to replace while the timetable gives it no route, its route is broken, or one of its relays isn't running the timetable. Before the first timetable, they do.
+- Missed messages don't put a sensor on the list to replace while the timetable gives it no route, its route is broken, or one of its relays isn't running the timetable or has itself missed over 20%. Before the first timetable, they do.
 - A sensor that's moved loses its last check-in. So the timetable that replaces the old one leaves it out, along with any sensor that only it could relay for, and it isn't in `on_old_timetable` until it checks in again.
 - Before the first timetable, any that a responding sensor names puts it in `on_old_timetable`.
 - To replace a sensor with one at the same address, delete it and mount it again, since the new one's `boot` could match the old one's.

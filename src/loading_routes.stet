@@ -43,9 +43,7 @@ pub data Report is Json {
 }
 
 fn needing(bridge: Bridge, remedy: Remedy, now: Moment) -> List<SensorId> {
-  bridge.sensors.keys()
-    .filter(id => readiness.problems(bridge, id, now).any(problem => problem.remedy == remedy))
-    .sorted()
+  bridge.sensors.keys().filter(id => readiness.needs(bridge, id, remedy, now)).sorted()
 }
 
 fn report_on(bridge: Bridge, stage_id: Str, stage: Stage, now: Moment) -> Report {

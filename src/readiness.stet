@@ -102,10 +102,26 @@ spec fn is_behind_lossy_relay(bridge: Bridge, id: SensorId) -> Bool {
 }
 
 pub fn problems(bridge: Bridge, id: SensorId, now: Moment) -> List<Problem> {
-  claim result.any(problem => problem.remedy is :zero) == not bridge.sensors[id].is_zeroed
-  claim result.any(problem => problem.remedy is :replace) == is_faulty(bridge, id, now)
-
   Problem.all.filter(problem => has_problem(bridge, id, bridge.sensors[id], problem, now))
+}
+
+// Whether the gateway or a relay could be the cause of a problem that the sensor shows.
+fn is_excused(bridge: Bridge, id: SensorId, problem: Problem, now: Moment) -> Bool {
+  match problem {
+    :silent => bridge.is_gateway_silent(now)
+    :missing_messages | :missed_every_message => bridge.timetable is some(current)
+      and current.routes.get(id) is some(route)
+      and not all_relays(bridge, route, relay => not relay.misses_too_many())
+    else => false
+  }
+}
+
+pub fn needs(bridge: Bridge, id: SensorId, remedy: Remedy, now: Moment) -> Bool {
+  claim if remedy is :zero { result == not bridge.sensors[id].is_zeroed }
+  claim if remedy is :replace { result == is_faulty(bridge, id, now) }
+
+  problems(bridge, id, now)
+    .any(problem => problem.remedy == remedy and not is_excused(bridge, id, problem, now))
 }
 
 // The owner's words: a zeroed, responding sensor on the current timetable, whose latest report

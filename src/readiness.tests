@@ -79,6 +79,18 @@ test "nor for those that its relay lost by restarting without the timetable" {
   expect problems(bridge, 2, noon) == [:timetable_unconfirmed] and not may_load(bridge)
 }
 
+test "behind a lossy relay, only a sensor's own battery or silence has it replaced" {
+  var bridge = after_report(CheckIn { ..running("t1", 2, [1]), messages_missed: 50 })
+  relay = CheckIn { ..running("t1", 1, [0, 2]), messages_missed: 50 }
+  bridge.check_in([1, 3], [relay], Stamp { now: noon + 20s, new_id: "unused" })
+  expect problems(bridge, 2, noon + 20s) == [:missing_messages]
+  expect not needs(bridge, 2, :replace, noon + 20s) and needs(bridge, 2, :replace, noon + 30s)
+
+  flat = CheckIn { ..running("t1", 2, [1]), messages_missed: 50, battery_percent: 5 }
+  bridge.check_in([1, 3], [flat], Stamp { now: noon + 30s, new_id: "unused" })
+  expect needs(bridge, 2, :replace, noon + 30s)
+}
+
 test "a collision takes readiness away until the new timetable is confirmed" {
   bridge = after_report(running("t1", 1, [0, 2, 3]))
   expect problems(bridge, 2, noon) == [:timetable_unconfirmed] and not may_load(bridge)
