@@ -486,6 +486,16 @@ test "silence puts no sensor on the list to replace while the gateway is silent 
   })
 }
 
+test "a critical beam that's named twice is uncovered once, at its first place" with scenarios {
+  with_server(() => {
+    team = new_team("ann", [])
+    report = team.readiness(team.add_stage(["chord", "brace", "chord"]))
+    expect report.json_at("uncovered_beams") == `["chord","brace"]`
+    expect report.text_at("status") == "needs_timetable"
+    expect report.json_at("on_old_timetable") == "[]" and report.json_at("gateway_silent") == "true"
+  })
+}
+
 test "a load is listed with the time that it happened, however often it's sent" with scenarios {
   with_server(() => {
     team = new_team("ann", ["leg", "deck"])
