@@ -54,6 +54,15 @@ fn report_on(bridge: Bridge, stage_id: Str, stage: Stage, now: Moment) -> Report
       == (stage.critical_beams.has(beam) and not readiness.is_covered(bridge, beam, now))
   }
 
+  // They're in the order that the stage first names them, so none is there twice.
+  claim every i, beam in result.uncovered_beams {
+    every earlier in result.uncovered_beams[..i] {
+      stage.critical_beams.find(earlier) is some(a)
+        and stage.critical_beams.find(beam) is some(b)
+        and a < b
+    }
+  }
+
   claim every id: SensorId {
     result.on_old_timetable.has(id) == readiness.runs_another_timetable(bridge, id, now)
   }
