@@ -46,6 +46,26 @@ fn needing(bridge: Bridge, remedy: Remedy, now: Moment) -> List<SensorId> {
   bridge.sensors.keys().filter(id => readiness.needs(bridge, id, remedy, now)).sorted()
 }
 
+fn uncovered(bridge: Bridge, beams: [Beam], now: Moment) -> List<Beam> {
+  var found = List<Beam>()
+  for at, beam in beams {
+    invariant every listed in found { beams.find(listed) is some(first) and first < at }
+    invariant every done in beams[..at] {
+      found.has(done) or readiness.is_covered(bridge, done, now)
+    }
+
+    invariant every i, later in found {
+      every earlier in found[..i] {
+        beams.find(earlier) is some(a) and beams.find(later) is some(b) and a < b
+      }
+    }
+
+    if not readiness.is_covered(bridge, beam, now) { found.push_unique(beam) }
+  }
+
+  found
+}
+
 fn report_on(bridge: Bridge, stage_id: Str, stage: Stage, now: Moment) -> Report {
   claim result.status == status_of(bridge, stage_id, stage, now)
   claim result.gateway_silent == bridge.is_gateway_silent(now)
@@ -87,9 +107,7 @@ fn report_on(bridge: Bridge, stage_id: Str, stage: Stage, now: Moment) -> Report
   Report {
     status: status_of(bridge, stage_id, stage, now),
     gateway_silent: bridge.is_gateway_silent(now),
-    uncovered_beams: stage.critical_beams.filter(
-      beam => not readiness.is_covered(bridge, beam, now)
-    ),
+    uncovered_beams: uncovered(bridge, stage.critical_beams, now),
     on_old_timetable: readiness.on_old_timetable(bridge, now),
     needs_zeroing: needing(bridge, :zero, now),
     needs_replacement: needing(bridge, :replace, now),
