@@ -1,13 +1,5 @@
 # Notes
 
-## Open questions
-- **Should a low battery or missed messages stop the loading?** The spec asks only for a zeroed, responding sensor on the timetable. So such a sensor is listed for replacement and still counts, unless it missed every message.
-- **Who says that a sensor is zeroed, and for how long?** The captain does. A zero lasts from stage to stage, since zeroing under load would hide the strain that's already there. A sensor that's replaced in the middle of a test can still be zeroed, and its offset is left to the team.
-- **Are the thresholds right for the team's radios?** The spec gives none. Silent is 30 seconds without a check-in, a low battery is under 20%, and too many missed messages is over 20%.
-- **How do check-ins travel?** They're taken to go outside the timetable, since a new sensor has no slot yet. Every slot carries one reading over one hop.
-- **Should planning search harder when slots are scarce?** It fills them greedily, starting with each beam's lowest address, however far away that is. So a critical beam can get no reading though another timetable would fit them all, and the captain has to ask for more slots.
-- **May anyone who can reach the service sign up?** They may. Teams share its memory and take turns to write, and nothing limits how many there are.
-
 ## What must always hold
 1. Transmissions that are known to interfere never share a time slot, even if we learn of it after the timetable was made.
 2. Every relay has enough slots to forward what it receives, as well as its own readings.
@@ -22,10 +14,14 @@
 - A route takes the fewest hops, and a relay with a low battery or too many missed messages counts as three more. One that missed every message is used only if there's no other way.
 - In each round, every routed sensor on a critical beam gets one reading if there's room, whatever its health. The critical beams take turns, in order of their lowest routed address, each giving its next sensor by address. A sensor that has no room still uses its beam's turn.
 - The other beams get one reading each after every fourth round, until a critical sensor runs out of room. Such a beam's sensors share its readings. If no critical beam can be read, the timetable is empty.
+- Planning is greedy. When slots are scarce, a critical beam can get no reading though another timetable would fit them all, and the captain has to ask for more.
+- Check-ins travel outside the timetable. Every slot carries one reading over one hop.
 - A saved timetable stays until it's replaced, even one whose readings were shared by beam.
 - A timetable includes the sensors that are responding when it's made, whether or not they're zeroed.
 - The service replaces the timetable by itself only when a check-in shows a collision in it, or a sensor on it is moved or deleted. For a new sensor or a broken route, the captain plans again. Every new timetable has to be confirmed again.
 - Missed messages don't put a sensor on the list to replace while the timetable gives it no route, its route is broken, or one of its relays isn't running the timetable or has itself missed over 20%. Before the first timetable, they do.
+- Counts from a route that has since been mended stand until the sensor's next report.
+- The captain zeroes a sensor, and that lasts from stage to stage. A zero under load counts, since the service isn't told when weight comes off.
 - A sensor that's moved loses its last check-in. So the timetable that replaces the old one leaves it out, along with any sensor that only it could relay for, and it isn't in `on_old_timetable` until it checks in again.
 - Before the first timetable, any that a responding sensor names puts it in `on_old_timetable`.
 - To replace a sensor with one at the same address, delete it and mount it again, since the new one's `boot` could match the old one's.
