@@ -106,6 +106,12 @@ pub fn Timetable.new(
     beams.get_or_insert(beam, []).push(route)
   }
 
+  prove every address, sensor in sensors {
+    if routes.get(address) is some(route) and brief.critical_beams.has(sensor.beam) {
+      route[0] == address and critical.get(sensor.beam) is some(rotation) and rotation.has(route)
+    }
+  }
+
   frame = sharing.fill_frame(
     brief.slot_count,
     critical,
