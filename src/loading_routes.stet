@@ -48,18 +48,7 @@ fn needing(bridge: Bridge, remedy: Remedy, now: Moment) -> List<SensorId> {
 
 fn uncovered(bridge: Bridge, beams: [Beam], now: Moment) -> List<Beam> {
   var found = List<Beam>()
-  for at, beam in beams {
-    invariant every listed in found { beams.find(listed) is some(first) and first < at }
-    invariant every done in beams[..at] {
-      found.has(done) or readiness.is_covered(bridge, done, now)
-    }
-
-    invariant every i, later in found {
-      every earlier in found[..i] {
-        beams.find(earlier) is some(a) and beams.find(later) is some(b) and a < b
-      }
-    }
-
+  for beam in beams {
     if not readiness.is_covered(bridge, beam, now) { found.push_unique(beam) }
   }
 

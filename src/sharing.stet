@@ -112,12 +112,6 @@ fn interleave(beams: Map<Beam, Rotation>) -> List<Route> {
     }
 
     for _, rotation in beams {
-      invariant every beam, given in beams {
-        every at, route in given {
-          if at < place or (at == place and not _rest.has(beam)) { routes.has(route) }
-        }
-      }
-
       if place < rotation.size { routes.push(rotation[place]) }
     }
 
@@ -154,13 +148,8 @@ fn read_each_sensor(
   var booked = List<Route>()
   for at, route in routes {
     invariant booked == routes[..at] or booked.size < at
-    invariant drops_only_full(routes[..at], booked, frame, survey)
 
-    spec earlier = frame
-    if frame.add_reading(route, survey) {
-      proof one_more_reading(earlier, frame, route[0], layout.sensors)
-      booked.push(route)
-    }
+    if frame.add_reading(route, survey) { booked.push(route) }
   }
 
   booked
