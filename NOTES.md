@@ -3,11 +3,12 @@
 ## What must always hold
 1. Transmissions that are known to interfere never share a time slot, even if we learn of it after the timetable was made.
 2. Every relay has enough slots to forward what it receives, as well as its own readings.
-3. A stage is ready only when each critical beam has a zeroed, responding sensor on the current timetable whose latest report shows that a message arrived, and no responding sensor runs another timetable.
-4. A weight is recorded as loaded only while its stage is ready, with the time that it went on, and that record never changes.
+3. A stage is ready only when each critical beam has a zeroed, responding sensor on the current timetable whose latest report shows that a message arrived, and no responding sensor runs another timetable. A sensor covers its beam only if its latest zero was taken on a bare bridge.
+4. A weight is recorded as loaded only while its stage is ready, with the time that it went on, and a load's record never changes. The only change to a loaded stage is one unloading, dated when it's recorded.
 5. Critical beams get the most readings. In a new timetable, each routed sensor on one gets at least four times those of any whole beam that isn't critical.
 6. No team sees or changes another team's test, and a gateway can't act as the captain.
-7. The captain sees which sensors to zero or replace, and isn't told to replace one for being cut off, for the gateway's silence, or for a relay's losses.
+7. The captain sees which sensors to zero or replace, and isn't told to replace one for being cut off, for the gateway's silence, or for a relay's losses. One that was zeroed under load is listed for zeroing only while the bridge is bare.
+8. The total is always the sum of the weights that were loaded and not unloaded, and a weight that's on can always be unloaded.
 
 ## Other rules
 - A link needs both ends to have heard each other in their latest reports. One report from either end shows interference, which is remembered until one of the two sensors is deleted.
@@ -21,11 +22,13 @@
 - The service replaces the timetable by itself only when a check-in shows a collision in it, or a sensor on it is moved or deleted. For a new sensor or a broken route, the captain plans again. Every new timetable has to be confirmed again.
 - Missed messages don't put a sensor on the list to replace while the timetable gives it no route, its route is broken, or one of its relays isn't running the timetable or has itself missed over 20%. Before the first timetable, they do.
 - Counts from a route that has since been mended stand until the sensor's next report.
-- The captain zeroes a sensor, and that lasts from stage to stage. A zero under load counts, since the service isn't told when weight comes off.
+- The captain zeroes a sensor, and that lasts from stage to stage. A zero is true or under load by the loads and unloadings that were recorded before it, so record an unloading before zeroing.
 - A sensor that's moved loses its last check-in. So the timetable that replaces the old one leaves it out, along with any sensor that only it could relay for, and it isn't in `on_old_timetable` until it checks in again.
 - Before the first timetable, any that a responding sensor names puts it in `on_old_timetable`.
 - To replace a sensor with one at the same address, delete it and mount it again, since the new one's `boot` could match the old one's.
 - A report from a sensor that isn't mounted is ignored, whatever timetable it runs, and named in the reply. A batch with a bad report, or the same sensor twice, is refused whole.
 - A check-in is dated when it reaches the service, so a gateway mustn't send ones that it has held back.
-- Stages may be planned and loaded in any order. A stage can't be deleted once it's loaded, or while the timetable is its own. A team has at most 10,000.
+- Stages may be planned, loaded and unloaded in any order, and one that has been loaded or unloaded can still be planned. A stage can't be deleted once it has been loaded, or while the timetable is its own. A team has at most 10,000, counting those that are unloaded.
+- Setting the clock back doesn't change the order of `GET /bridge` or stop an unloading, so `unloaded_at` can be before `loaded_at`. Stages that were loaded before weights were kept come first, by `loaded_at`.
+- A record's `sampling_hz` is the rate that the timetable gave the sensor, even if it had since fallen silent.
 - Making a key or deleting the account needs the `password` too, from ten minutes after logging in.
