@@ -549,6 +549,22 @@ test "whatever fails, an acknowledged load is kept and a retry gets the same ans
   })
 }
 
+test "a stage weighs a whole number of kilograms up to 10,000, or 0 if none is given"
+    with scenarios {
+  with_server(() => {
+    ann = sign_up("ann")
+    opening = `{"name":"midspan","critical_beams":["deck"]`
+    for bad in ["-1", "2.5", "10001"] {
+      expect ann.post("/stages", opening + `,"weight_kg":` + bad + `}`).status() == 400
+    }
+
+    expect ann.post("/stages", opening + `,"weight_kg":10000}`).int_at("weight_kg") == 10_000
+    expect ann.post("/stages", opening + `}`).int_at("weight_kg") == 0
+    listed = ann.get("/stages")
+    expect listed.int_at("stages.size") == 2 and listed.int_at("stages.0.weight_kg") == 10_000
+  })
+}
+
 // Creates one team. The next three tests find each route by themselves.
 fn set_up_customer(name: Str) -> Customer {
   team = new_team(name, ["{name}-deck", "{name}-leg"])

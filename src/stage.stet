@@ -3,5 +3,11 @@ import ./sensor { Beam }
 
 pub type StageName = Text where 1 <= it.char_count() <= 200
 pub type CriticalBeams = List<Beam> where 1 <= it.size <= 255
+pub type WeightKg = Int where 0 <= it <= 10_000
 
-pub data Stage { name: StageName, critical_beams: CriticalBeams, loaded_at: Moment? = none }
+pub data Stage {
+  name: StageName,
+  critical_beams: CriticalBeams,
+  weight_kg: WeightKg = 0,
+  loaded_at: Moment? = none,
+}

@@ -4,7 +4,7 @@ import json { Json }
 import server/http { Created, Reply, Request, Response, SignedIn }
 import server/verbs { Verbs }
 import ./access
-import ./stage { CriticalBeams, Stage, StageName }
+import ./stage { CriticalBeams, Stage, StageName, WeightKg }
 import ./state { database }
 
 pub fn add_routes(edit router: http.Router<Text>) {
@@ -13,7 +13,14 @@ pub fn add_routes(edit router: http.Router<Text>) {
   router.write("DELETE /stages/:id", delete)
 }
 
-data StageView { id: Text, name: Text, critical_beams: CriticalBeams, loaded_at: Moment? }
+data StageView {
+  id: Text,
+  name: Text,
+  critical_beams: CriticalBeams,
+  weight_kg: WeightKg,
+  loaded_at: Moment?,
+}
+
 StageView is Json { writes_null = true }
 
 fn view_of(id: Str, stage: Stage) -> StageView {
@@ -21,6 +28,7 @@ fn view_of(id: Str, stage: Stage) -> StageView {
     id,
     name: stage.name,
     critical_beams: stage.critical_beams,
+    weight_kg: stage.weight_kg,
     loaded_at: stage.loaded_at,
   }
 }
@@ -44,11 +52,12 @@ fn list(caller: SignedIn<Text>, request: Request, wanted: Wanted) -> StageList {
   })
 }
 
-data NewStage is Json { name: StageName, critical_beams: CriticalBeams }
+data NewStage is Json { name: StageName, critical_beams: CriticalBeams, weight_kg: WeightKg = 0 }
 
 fn create(caller: SignedIn<Text>, request: Request, new: NewStage) -> Response {
   database.write(request, caller, (state, tx) => {
-    (id, stage) = (tx.new_id(), Stage { name: new.name, critical_beams: new.critical_beams })
+    id = tx.new_id()
+    stage = Stage { name: new.name, critical_beams: new.critical_beams, weight_kg: new.weight_kg }
     access.add_stage(edit state, access.writer_for(tx), id, stage)
     Created(view_of(id, stage)).respond()
   })
