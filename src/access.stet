@@ -30,7 +30,7 @@ pub fn writer_for(tx: Tx) -> Viewer {
 
 pub fn Viewer.team(self) -> Str { @reader.owner }
 
-// A team's bridge is bare until something is saved for it.
+// A team's bridge has no sensors until something is saved for it.
 pub fn bridge(state: State, viewer: Viewer) -> Bridge {
   stored = state.bridges.get(viewer.team()) else return Bridge()
   stored.read(viewer.reader) else panic("a bridge is stored under its owner's id")
@@ -52,8 +52,8 @@ pub fn stage(state: State, viewer: Viewer, id: Str) -> Stage {
   error.found(read_stage(viewer, error.found(state.stages.get((viewer.team(), id)))))
 }
 
-// A stage that may still be changed.
-pub fn unloaded_stage(state: State, viewer: Viewer, id: Str) -> Stage {
+// A stage that may still be loaded or deleted.
+pub fn never_loaded_stage(state: State, viewer: Viewer, id: Str) -> Stage {
   found = stage(state, viewer, id)
   if found.loaded_at is not none {
     fail error.conflict("the stage is already loaded", code: "already_loaded")

@@ -1,4 +1,4 @@
-// What the captain sees before a weight goes on, and the record that it did.
+// What the captain sees before a weight goes on, and the record of its going on and coming off.
 import error
 import json { Json }
 import server/http { Request, Response, SignedIn }
@@ -13,18 +13,20 @@ import ./state { database, State }
 pub fn add_routes(edit router: http.Router<Text>) {
   router.read("GET /stages/:id/readiness", show)
   router.write("POST /stages/:id/load", load)
+  router.write("POST /stages/:id/unload", unload)
 }
 
-pub type Status = needs_timetable | not_ready | ready | loaded
+pub type Status = needs_timetable | not_ready | ready | loaded | unloaded
 
 fn status_of(bridge: Bridge, id: Str, stage: Stage, now: Moment) -> Status {
   claim if stage.loaded_at is none {
     (result is :ready) == readiness.is_ready(bridge, id, stage.critical_beams, now)
   } else {
-    result is :loaded
+    if stage.unloaded_at is none { result is :loaded } else { result is :unloaded }
   }
 
-  if stage.loaded_at is not none { return :loaded }
+  if stage.is_on() { return :loaded }
+  if stage.loaded_at is not none { return :unloaded }
   if readiness.is_ready(bridge, id, stage.critical_beams, now) { return :ready }
   if bridge.current_stage() == id { :not_ready } else { :needs_timetable }
 }
@@ -118,7 +120,7 @@ pub fn report_for(state: State, viewer: Viewer, id: Str, now: Moment) -> Report 
 fn load(caller: SignedIn<Text>, request: Request, id: Str) -> Response {
   database.write(request, caller, (state, tx) => {
     viewer = access.writer_for(tx)
-    stage = access.unloaded_stage(state, viewer, id)
+    stage = access.never_loaded_stage(state, viewer, id)
     if not readiness.is_ready(access.bridge(state, viewer), id, stage.critical_beams, tx.now) {
       fail error.conflict("the stage isn't ready", code: "not_ready")
     }
@@ -126,4 +128,21 @@ fn load(caller: SignedIn<Text>, request: Request, id: Str) -> Response {
     access.save_stage(edit state, viewer, id, Stage { ..stage, loaded_at: tx.now })
     http.empty(204)
   })
+}
+
+fn unload(caller: SignedIn<Text>, request: Request, id: Str) -> Response {
+  database.write(request, caller, (state, tx) => {
+    tx.allow_when_full()
+    take_off(edit state, access.writer_for(tx), id, tx.now)
+    http.empty(204)
+  })
+}
+
+fn take_off(edit state: State, viewer: Viewer, id: Str, now: Moment) {
+  stage = access.stage(state, viewer, id)
+  if not stage.is_on() {
+    fail error.conflict("the stage's weight isn't on", code: "not_loaded")
+  }
+
+  access.save_stage(edit state, viewer, id, Stage { ..stage, unloaded_at: now })
 }

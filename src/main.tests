@@ -4,7 +4,9 @@ import tasks
 import time
 import server/access_test { Customer }
 import server/request_search
-import server/scenarios { Reply, TestClient, anonymous, as_user, day, kill, start, wait }
+import server/scenarios {
+  Reply, TestClient, anonymous, as_user, day, kill, move_clock, start, wait,
+}
 import server/two_worlds
 import ./radio { Address }
 import ./samples { healthy, running }
@@ -48,10 +50,12 @@ fn Team.check_in(self, reports: [CheckIn]) -> Reply {
   )
 }
 
+data Draft is json.Json { name: Text, critical_beams: List<Text>, weight_kg: Int? }
+
 // Returns the new stage's path.
-fn Team.add_stage(self, critical_beams: List<Text>) -> Text {
-  body = json.object().put("name", "{@captain.name} midspan").put("critical_beams", critical_beams)
-  "/stages/{@captain.post("/stages", body.finish()).text_at("id")}"
+fn Team.add_stage(self, critical_beams: List<Text>, weight_kg: Int? = none) -> Text {
+  draft = Draft { name: "{@captain.name} midspan", critical_beams, weight_kg }
+  "/stages/{@captain.post("/stages", json.encode(draft)).text_at("id")}"
 }
 
 // Readies a stage for sensor 2's beam, with sensor 1 as its relay, and returns the stage's path.
@@ -562,6 +566,83 @@ test "a stage weighs a whole number of kilograms up to 10,000, or 0 if none is g
     expect ann.post("/stages", opening + `}`).int_at("weight_kg") == 0
     listed = ann.get("/stages")
     expect listed.int_at("stages.size") == 2 and listed.int_at("stages.0.weight_kg") == 10_000
+  })
+}
+
+// A team whose sensors are switched on, and its stages of 100, 50 and 25 kg for the deck.
+data Rig { team: Team, reports: List<CheckIn>, a: Text, b: Text, c: Text }
+
+// Each sensor is linked straight to the gateway, and has a true zero.
+fn new_rig(name: Str, beams: [Str]) -> Rig {
+  team = new_team(name, beams)
+  reports = List.filled_by(beams.size, i => healthy(i + 1, [0]))
+  team.switch_on(reports)
+  a = team.add_stage(["deck"], 100)
+  b = team.add_stage(["deck"], 50)
+  c = team.add_stage(["deck"], 25)
+  Rig { team, reports, a, b, c }
+}
+
+// Plans the stage, and has every sensor confirm.
+fn Rig.prepare(self, stage: Str) {
+  timetable = @team.plan(stage)
+  _ = @team.check_in(@reports.map(report => CheckIn { ..report, timetable }))
+}
+
+fn Rig.load(self, stage: Str) {
+  @prepare(stage)
+  expect @team.captain.post("{stage}/load", "").status() == 204
+}
+
+fn Rig.unload(self, stage: Str) {
+  expect @team.captain.post("{stage}/unload", "").status() == 204
+}
+
+fn is_conflict(reply: Reply, code: Str) -> Bool {
+  reply.status() == 409 and reply.text_at("error") == code
+}
+
+test "a weight comes off once, and its stage can't then be loaded or deleted" with scenarios {
+  with_server(() => {
+    rig = new_rig("ann", ["deck", "leg"])
+    captain = rig.team.captain
+    expect is_conflict(captain.post("{rig.a}/unload", ""), "not_loaded")
+    rig.load(rig.a)
+    before = captain.get("/stages")
+    expect before.json_at("stages.0.unloaded_at") == "null"
+
+    wait(10s)
+    sent_at = Clock.now()
+    rig.unload(rig.a)
+    answered_at = Clock.now()
+
+    wait(10s)
+    expect is_conflict(captain.post("{rig.a}/unload", ""), "not_loaded")
+    expect is_conflict(captain.post("{rig.a}/load", ""), "already_loaded")
+    expect is_conflict(captain.delete(rig.a), "already_loaded")
+    expect rig.team.status(rig.a) == "unloaded"
+
+    after = captain.get("/stages")
+    expect after.text_at("stages.0.loaded_at") == before.text_at("stages.0.loaded_at")
+    unloaded_at = time.parse(after.text_at("stages.0.unloaded_at"))
+    expect unloaded_at is some(at) and sent_at <= at <= answered_at
+  })
+}
+
+test "a weight comes off whatever the state of the sensors, the timetable or the clock"
+    with scenarios {
+  with_server(() => {
+    rig = new_rig("ann", ["deck", "leg"])
+    rig.load(rig.a)
+    match each("silence", "no sensor", "another timetable", "clock set back") {
+      "silence" => wait(30s)
+      "no sensor" => _ = rig.team.captain.delete("/sensors/1")
+      "another timetable" => _ = rig.team.plan(rig.b)
+      else => move_clock(-1h)
+    }
+
+    rig.unload(rig.a)
+    expect rig.team.status(rig.a) == "unloaded"
   })
 }
 

@@ -10,4 +10,8 @@ pub data Stage {
   critical_beams: CriticalBeams,
   weight_kg: WeightKg = 0,
   loaded_at: Moment? = none,
+  unloaded_at: Moment? = none,
 }
+
+// Whether its weight is on the bridge now.
+pub fn Stage.is_on(self) -> Bool { @loaded_at is not none and @unloaded_at is none }

@@ -19,6 +19,7 @@ data StageView {
   critical_beams: CriticalBeams,
   weight_kg: WeightKg,
   loaded_at: Moment?,
+  unloaded_at: Moment?,
 }
 
 StageView is Json { writes_null = true }
@@ -30,6 +31,7 @@ fn view_of(id: Str, stage: Stage) -> StageView {
     critical_beams: stage.critical_beams,
     weight_kg: stage.weight_kg,
     loaded_at: stage.loaded_at,
+    unloaded_at: stage.unloaded_at,
   }
 }
 
@@ -66,7 +68,7 @@ fn create(caller: SignedIn<Text>, request: Request, new: NewStage) -> Response {
 fn delete(caller: SignedIn<Text>, request: Request, id: Str) -> Response {
   database.write(request, caller, (state, tx) => {
     viewer = access.writer_for(tx)
-    _ = access.unloaded_stage(state, viewer, id)
+    _ = access.never_loaded_stage(state, viewer, id)
     if access.bridge(state, viewer).current_stage() == id {
       fail error.conflict(
         "the timetable is this stage's, so plan another first",

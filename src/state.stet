@@ -72,7 +72,8 @@ pub State is saved_state.Stored {
       tx.keeps_rule("the timetable is planned for its stage's critical beams", planned_for_stage)
     proved require kept_planned_for_stage
 
-    loaded_when_ready = stages.all_changes(before.stages, ((team, id), _, row) => {
+    loaded_when_ready = stages.all_changes(before.stages, ((team, id), old_row, row) => {
+      if old_row?.read(reader)?.loaded_at is not none { return true }
       stored = row else return true
       stage = stored.read(reader) else return false
       if stage.loaded_at is none { return true }
@@ -85,7 +86,8 @@ pub State is saved_state.Stored {
       tx.keeps_rule("a stage is loaded only while it's ready", loaded_when_ready)
     proved require kept_loaded_when_ready
 
-    loaded_now = stages.all_changes(before.stages, (_, _, row) => {
+    loaded_now = stages.all_changes(before.stages, (_, old_row, row) => {
+      if old_row?.read(reader)?.loaded_at is not none { return true }
       loaded_at = row?.read(reader)?.loaded_at else return true
       loaded_at == tx.now
     })
@@ -93,10 +95,27 @@ pub State is saved_state.Stored {
     kept_loaded_now = tx.keeps_rule("a load is dated when it's recorded", loaded_now)
     proved require kept_loaded_now
 
-    loaded_is_final = stages.all_old_rows(before.stages, row => row.read(reader)?.loaded_at is none)
+    unloaded_when_on = stages.all_changes(before.stages, (_, old_row, row) => {
+      unloaded_at = row?.read(reader)?.unloaded_at else return true
+      old_row?.read(reader) is some(was) and was.is_on() and unloaded_at == tx.now
+    })
+
+    kept_unloaded_when_on = tx.keeps_rule(
+      "an unloading is of a weight that's on, and is dated when it's recorded",
+      unloaded_when_on,
+    )
+    proved require kept_unloaded_when_on
+
+    loaded_is_final = stages.all_changes(before.stages, (_, old_row, row) => {
+      was = old_row?.read(reader) else return true
+      was.loaded_at is none or row?.read(reader) == Stage { ..was, unloaded_at: tx.now }
+    })
+
     has_left = not bridges.has(tx.user_id) and stages.count_under(tx.user_id) == 0
-    kept_loaded_is_final =
-      tx.keeps_rule("a loaded stage is kept until its team leaves", loaded_is_final or has_left)
+    kept_loaded_is_final = tx.keeps_rule(
+      "a loaded stage is only ever unloaded, and is kept until its team leaves",
+      loaded_is_final or has_left,
+    )
     proved require kept_loaded_is_final
 
     tx.guard_rule(

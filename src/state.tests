@@ -118,6 +118,28 @@ test "a loaded stage is kept until its team leaves" {
   expect is_allowed(before, "ann", state => state.remove_member(edit tx, "ann"))
 }
 
+fn may_save_first(before: State, stage: Stage) -> Bool {
+  is_allowed(before, "ann", state => state.stages.put(("ann", "first"), Private("ann", stage)))
+}
+
+test "the only change to a loaded stage is one unloading, dated when it's recorded" {
+  loaded = Stage { ..midspan, loaded_at: each(noon - 1h, noon + 1h) }
+  unloaded = Stage { ..loaded, unloaded_at: noon }
+  var before = state_of(["ann"])
+  expect not may_save_first(before, Stage { ..midspan, unloaded_at: noon })
+
+  before.stages.put(("ann", "first"), Private("ann", loaded))
+  expect may_save_first(before, unloaded)
+  expect not may_save_first(before, Stage { ..loaded, unloaded_at: noon - 1ms })
+  expect not may_save_first(before, Stage { ..loaded, weight_kg: 1 })
+  expect not may_save_first(before, Stage { ..unloaded, weight_kg: 1 })
+  expect not may_save_first(before, Stage { ..unloaded, loaded_at: noon })
+
+  before.stages.put(("ann", "first"), Private("ann", Stage { ..loaded, unloaded_at: noon - 1m }))
+  expect not may_save_first(before, unloaded) and not may_save_first(before, loaded)
+  expect not is_allowed(before, "ann", state => state.stages.remove(("ann", "first")))
+}
+
 test "a removed team's data is deleted, and nobody else's is" {
   var state = state_of(["ann", "bo"]), tx = saved_state.fake_tx("ann", Moment.epoch())
   state.remove_member(edit tx, "ann")
