@@ -52,6 +52,30 @@ pub fn stage(state: State, viewer: Viewer, id: Str) -> Stage {
   error.found(read_stage(viewer, error.found(state.stages.get((viewer.team(), id)))))
 }
 
+// Reads part of a stage that's known to exist, without copying its beams.
+fn read_part<T: Owned>(state: State, viewer: Viewer, id: Str, part: fn(Stage) -> T) -> T {
+  found = state.stages.read((viewer.team(), id), stored => {
+    part(stored.read(viewer.reader) else panic("a stage is stored under its owner's id"))
+  })
+
+  found else panic("the stage exists")
+}
+
+pub spec fn weight_of(state: State, viewer: Viewer, id: Str) -> Int {
+  state.stages.row((viewer.team(), id))?.read(viewer.reader)?.weight_kg else 0
+}
+
+pub fn total_kg(state: State, viewer: Viewer) -> Int {
+  claim result == state.stages_on(viewer.team()).sum(id => weight_of(state, viewer, id))
+
+  state.stages_on(viewer.team()).sum(id => read_part(state, viewer, id, on => Int(on.weight_kg)))
+}
+
+// The ids of the stages whose weight is on, in the order that they were loaded.
+pub fn load_order(state: State, viewer: Viewer) -> List<Text> {
+  state.stages_on(viewer.team()).sorted_by(id => read_part(state, viewer, id, Stage.load_rank))
+}
+
 // A stage that may still be loaded or deleted.
 pub fn never_loaded_stage(state: State, viewer: Viewer, id: Str) -> Stage {
   found = stage(state, viewer, id)

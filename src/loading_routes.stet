@@ -125,7 +125,8 @@ fn load(caller: SignedIn<Text>, request: Request, id: Str) -> Response {
       fail error.conflict("the stage isn't ready", code: "not_ready")
     }
 
-    access.save_stage(edit state, viewer, id, Stage { ..stage, loaded_at: tx.now })
+    loaded = Stage { ..stage, loaded_at: tx.now, load_id: tx.new_id() }
+    access.save_stage(edit state, viewer, id, loaded)
     http.empty(204)
   })
 }

@@ -21,6 +21,7 @@ import ./sensor_routes
 import ./stage_routes
 import ./state { database }
 import ./timetable_routes
+import ./weight_routes
 
 // A saved row can only be read for its team, once they've signed in or in a change that's made for
 // them. That takes this claim and those in src/access.stet.
@@ -39,6 +40,7 @@ fn add_routes(edit router: http.Router<Text>) {
   gateway_keys.add_routes(edit router)
   stage_routes.add_routes(edit router)
   loading_routes.add_routes(edit router)
+  weight_routes.add_routes(edit router)
 
   // These can make a timetable, which for the longest line of relays nears the usual CPU limit.
   router.with(http.Options { cpu: 1s }, group => {

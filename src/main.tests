@@ -646,11 +646,56 @@ test "a weight comes off whatever the state of the sensors, the timetable or the
   })
 }
 
-// Creates one team. The next three tests find each route by themselves.
+fn id_in(path: Str) -> Text { path.trim_prefix("/stages/") }
+
+fn Team.expect_weights(self, total_kg: Int, stages: [Text]) {
+  expect @captain.get("/bridge").body
+    == json.object()
+      .put("total_kg", total_kg)
+      .put("stages", stages.map(path => id_in(path)))
+      .finish()
+}
+
+test "the bridge has the weights that are on, in the order that they were loaded" with scenarios {
+  with_server(() => {
+    rig = new_rig("ann", ["deck", "leg"])
+    rig.team.expect_weights(0, [])
+    clock_change = each(0s, -1h)
+    for stage in [rig.b, rig.a, rig.c] {
+      rig.load(stage)
+      move_clock(clock_change)
+      _ = rig.team.check_in(rig.reports)
+    }
+
+    rig.team.expect_weights(175, [rig.b, rig.a, rig.c])
+    rig.unload(rig.a)
+    rig.team.expect_weights(75, [rig.b, rig.c])
+
+    listed = rig.team.captain.get("/stages").body
+    kill()
+    start([])
+    rig.team.expect_weights(75, [rig.b, rig.c])
+    expect rig.team.captain.get("/stages").body == listed and rig.team.status(rig.a) == "unloaded"
+
+    wait(30s)
+    rig.unload(rig.b)
+    rig.team.expect_weights(25, [rig.c])
+  })
+}
+
+// Creates one team. The next three tests find each route by themselves, given a stage in each
+// state.
 fn set_up_customer(name: Str) -> Customer {
   team = new_team(name, ["{name}-deck", "{name}-leg"])
-  _ = team.ready_stage("{name}-leg")
   _ = team.add_stage(["{name}-deck"])
+  _ = team.captain.delete(team.add_stage(["{name}-deck"]))
+  for comes_off in [true, false] {
+    stage = team.ready_stage("{name}-leg")
+    _ = team.captain.post("{stage}/load", "")
+    if comes_off { _ = team.captain.post("{stage}/unload", "") }
+  }
+
+  _ = team.ready_stage("{name}-leg")
   spare = log_in(name)
   Customer {
     people: [team.captain, team.gateway],
@@ -682,7 +727,7 @@ test "nobody else can tell that Ann has a sensor" with scenarios {
       outsiders: [bo, anonymous()],
       () => ann.put("/sensors/9", `{"beam":"keel"}`),
     )
-    _ = bo.delete("/stages/{ann.get("/stages").text_at("stages.1.id")}")
+    _ = bo.delete("/stages/{ann.get("/stages").text_at("stages.0.id")}")
   })
 }
 

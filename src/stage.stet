@@ -10,8 +10,15 @@ pub data Stage {
   critical_beams: CriticalBeams,
   weight_kg: WeightKg = 0,
   loaded_at: Moment? = none,
+  // Later loads have greater ids, whatever the clock does. One from before these were kept has "".
+  load_id: Text = "",
   unloaded_at: Moment? = none,
 }
 
 // Whether its weight is on the bridge now.
 pub fn Stage.is_on(self) -> Bool { @loaded_at is not none and @unloaded_at is none }
+
+// Sorts stages in the order that they were loaded.
+pub fn Stage.load_rank(self) -> (Text, Moment) {
+  (@load_id, @loaded_at else panic("the stage has been loaded"))
+}

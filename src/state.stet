@@ -6,10 +6,23 @@ import ./bridge { Bridge, Stamp }
 import ./readiness
 import ./stage { Stage }
 
+// Finds the stages whose weight is on each team's bridge.
+pub data StageIndexes { on_bridge: store.Index<Text> }
+
+pub StageIndexes is store.Indexes<(Text, Text), Private<Stage>> {
+  fn add_keys(edit self, key: (Text, Text), stored: Private<Stage>) {
+    (team, _) = key
+    if stored.read_for_index(@on_bridge).is_on() { @on_bridge.add(team) }
+  }
+}
+
 // An account is a team.
 pub type State {
-  pub bridges: store.Table<Text, Private<Bridge>> = store.Table(),        // by team
-  pub stages: store.Table<(Text, Text), Private<Stage>> = store.Table(),  // by team and id
+  // by team
+  pub bridges: store.Table<Text, Private<Bridge>> = store.Table(),
+  // by team and id
+  pub stages: store.Table<(Text, Text), Private<Stage>, store.InMemory, StageIndexes> =
+    store.Table(),
 }
 
 pub State is store.Tables
@@ -17,6 +30,22 @@ pub State is store.Tables
 pub const database = saved_state.Database<State>.new()
 
 pub fn stamp(edit tx: Tx) -> Stamp { Stamp { now: tx.now, new_id: tx.new_id() } }
+
+// Whether the team has such a stage, and it was loaded and not unloaded.
+pub spec fn State.carries(self, team: Str, id: Str) -> Bool {
+  @stages.row((team, id)) is some(stored)
+    and stored.read(private_rows.read_as(stored.owner)) is some(stage)
+    and stage.loaded_at is not none
+    and stage.unloaded_at is none
+}
+
+// The ids of the stages whose weight is on.
+pub fn State.stages_on(self, team: Str) -> List<Text> {
+  claim every id: Text { result.has(id) == @carries(team, id) }
+  claim every i, id in result { not result[..i].has(id) }
+
+  @stages.all_with_key(it => it.on_bridge, team).keys().map(((_, id)) => id)
+}
 
 // Deletes a removed team's data. The library calls it as that team.
 pub fn State.remove_member(edit self, edit tx: Tx, _member_id: Str) {
