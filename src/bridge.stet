@@ -19,11 +19,15 @@ pub type Bridge {
     }
   }
 
-  // Only zeroing marks a sensor as zeroed, and the mark doesn't follow it to another beam.
+  // Only zeroing gives a sensor a zero or changes the weight that it was taken under, and a zero
+  // doesn't follow it to another beam.
   claim every method except [zero] {
     every id, sensor in @sensors {
       if sensor.is_zeroed {
-        (old @sensors).get(id) is some(was) and was.is_zeroed and was.beam == sensor.beam
+        (old @sensors).get(id) is some(was)
+          and was.is_zeroed
+          and was.beam == sensor.beam
+          and was.zeroed_under_kg == sensor.zeroed_under_kg
       }
     }
   }
@@ -187,14 +191,15 @@ pub fn Bridge.check_in(edit self, gateway_hears: [Address], reports: [CheckIn], 
   }
 }
 
-// Records that the captain has zeroed a sensor. Returns false if it isn't responding.
-pub fn Bridge.zero(edit self, id: SensorId, now: Moment) -> Bool {
+// Records that the captain has zeroed a sensor, with `under_kg` on the bridge, or none if it's
+// bare. Returns false if the sensor isn't responding.
+pub fn Bridge.zero(edit self, id: SensorId, under_kg: Int?, now: Moment) -> Bool {
   require @sensors.has(id)
   claim result == (old @sensors)[id].is_responding(now)
   claim every other: SensorId {
     @sensors.get(other)
       == if result and other == id {
-        some(Sensor { ..(old @sensors)[id], is_zeroed: true })
+        some(Sensor { ..(old @sensors)[id], is_zeroed: true, zeroed_under_kg: under_kg })
       } else {
         (old @sensors).get(other)
       }
@@ -202,5 +207,6 @@ pub fn Bridge.zero(edit self, id: SensorId, now: Moment) -> Bool {
 
   if not @sensors[id].is_responding(now) { return false }
   @sensors[id].is_zeroed = true
+  @sensors[id].zeroed_under_kg = under_kg
   true
 }

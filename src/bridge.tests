@@ -39,7 +39,7 @@ test "silent sensors aren't planned for" {
 
 test "zeroing marks one sensor, and the mark outlasts other changes to the bridge" {
   var bridge = planned_bridge()
-  expect bridge.zero(2, noon) and not bridge.zero(3, noon + 1m)
+  expect bridge.zero(2, none, noon) and not bridge.zero(3, none, noon + 1m)
   bridge.check_in([1, 3], [healthy(2, [1]), healthy(3, [0, 1, 4])], at_noon("t2"))
   bridge.mount(1, "arch", at_noon("t3"))
   bridge.unmount(4, at_noon("t4"))

@@ -44,8 +44,10 @@ pub data Report is Json {
   sensors: List<Trouble>,
 }
 
-fn needing(bridge: Bridge, remedy: Remedy, now: Moment) -> List<SensorId> {
-  bridge.sensors.keys().filter(id => readiness.needs(bridge, id, remedy, now)).sorted()
+fn needing(bridge: Bridge, remedies: [Remedy], now: Moment) -> List<SensorId> {
+  bridge.sensors.keys()
+    .filter(id => remedies.any(remedy => readiness.needs(bridge, id, remedy, now)))
+    .sorted()
 }
 
 fn uncovered(bridge: Bridge, beams: [Beam], now: Moment) -> List<Beam> {
@@ -57,7 +59,7 @@ fn uncovered(bridge: Bridge, beams: [Beam], now: Moment) -> List<Beam> {
   found
 }
 
-fn report_on(bridge: Bridge, stage_id: Str, stage: Stage, now: Moment) -> Report {
+fn report_on(bridge: Bridge, stage_id: Str, stage: Stage, is_bare: Bool, now: Moment) -> Report {
   claim result.status == status_of(bridge, stage_id, stage, now)
   claim result.gateway_silent == bridge.is_gateway_silent(now)
   claim every beam: Beam {
@@ -80,7 +82,8 @@ fn report_on(bridge: Bridge, stage_id: Str, stage: Stage, now: Moment) -> Report
 
   claim every id: SensorId {
     result.needs_zeroing.has(id)
-      == (bridge.sensors.get(id) is some(sensor) and not sensor.is_zeroed)
+      == (bridge.sensors.get(id) is some(sensor)
+        and (not sensor.is_zeroed or (is_bare and sensor.zeroed_under_kg is not none)))
   }
 
   claim every id: SensorId {
@@ -95,14 +98,15 @@ fn report_on(bridge: Bridge, stage_id: Str, stage: Stage, now: Moment) -> Report
     troubles.push(Trouble { id, beam, critical: stage.critical_beams.has(beam), problems })
   }
 
+  useful_zeros: List<Remedy> = if is_bare { [:zero, :zero_when_bare] } else { [:zero] }
   Report {
     status: status_of(bridge, stage_id, stage, now),
     gateway_silent: bridge.is_gateway_silent(now),
     uncovered_beams: uncovered(bridge, stage.critical_beams, now),
     on_old_timetable: readiness.on_old_timetable(bridge, now),
-    needs_zeroing: needing(bridge, :zero, now),
-    needs_replacement: needing(bridge, :replace, now),
-    needs_new_timetable: needing(bridge, :replan, now),
+    needs_zeroing: needing(bridge, useful_zeros, now),
+    needs_replacement: needing(bridge, [:replace], now),
+    needs_new_timetable: needing(bridge, [:replan], now),
     sensors: troubles,
   }
 }
@@ -113,7 +117,8 @@ fn show(caller: SignedIn<Text>, request: Request, id: Str) -> Report {
 }
 
 pub fn report_for(state: State, viewer: Viewer, id: Str, now: Moment) -> Report {
-  report_on(access.bridge(state, viewer), id, access.stage(state, viewer, id), now)
+  (bridge, stage) = (access.bridge(state, viewer), access.stage(state, viewer, id))
+  report_on(bridge, id, stage, state.is_bare(viewer.team()), now)
 }
 
 // Readiness is tested in the same change, since it may have been lost since the captain looked.

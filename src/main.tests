@@ -683,6 +683,104 @@ test "the bridge has the weights that are on, in the order that they were loaded
   })
 }
 
+fn Team.zero(self, id: SensorId) {
+  expect @captain.post("/sensors/{id}/zero", "").status() == 204
+}
+
+// A field of sensor 1, as `GET /sensors` gives it.
+fn Team.first_sensor(self, field: Str) -> Text {
+  @captain.get("/sensors").json_at("sensors.0.{field}")
+}
+
+test "a sensor that's zeroed under load covers nothing until it's zeroed on a bare bridge"
+    with scenarios {
+  with_server(() => {
+    var rig = new_rig("ann", ["deck", "leg"])
+    team = copy rig.team
+    rig.load(rig.a)
+    rig.reports[0].boot = 2
+    _ = team.check_in(rig.reports)
+    rig.prepare(rig.b)
+    restarted = team.readiness(rig.b)
+    expect restarted.text_at("status") == "not_ready"
+      and restarted.json_at("needs_zeroing") == "[1]"
+
+    team.zero(1)
+    under_load = team.readiness(rig.b)
+    expect under_load.text_at("status") == "not_ready"
+    expect under_load.json_at("uncovered_beams") == `["deck"]`
+    expect under_load.json_at("needs_zeroing") == "[]"
+    expect under_load.json_at("sensors")
+      == `[{"id":1,"beam":"deck","critical":true,"problems":["zeroed_under_load"]}]`
+    expect is_conflict(team.captain.post("{rig.b}/load", ""), "not_ready")
+    expect team.first_sensor("zeroed") == "true" and team.first_sensor("zeroed_under_kg") == "100"
+
+    rig.unload(rig.a)
+    bare = team.readiness(rig.b)
+    expect bare.text_at("status") == "not_ready" and bare.json_at("needs_zeroing") == "[1]"
+
+    team.zero(1)
+    expect team.status(rig.b) == "ready" and team.first_sensor("zeroed_under_kg") == "null"
+  })
+}
+
+test "a zero under a stage of 0 kg replaces a true one, and lasts until a restart or a move"
+    with scenarios {
+  with_server(() => {
+    rig = new_rig("ann", ["deck", "leg"])
+    (team, weightless) = (rig.team, rig.team.add_stage(["deck"]))
+    rig.load(weightless)
+    team.expect_weights(0, [weightless])
+    team.zero(1)
+    rig.prepare(rig.a)
+    expect team.first_sensor("zeroed_under_kg") == "0"
+    expect team.readiness(rig.a).json_at("sensors.0.problems") == `["zeroed_under_load"]`
+
+    (change, problems) =
+      each(("restart", `["not_zeroed"]`), ("move", `["silent","not_zeroed","no_route"]`))
+    if change == "restart" {
+      timetable = team.gateway.get("/timetable").text_at("id")
+      _ = team.check_in([CheckIn { ..running(timetable, 1, [0]), boot: 2 }])
+    } else {
+      _ = team.captain.put("/sensors/1", `{"beam":"leg"}`)
+    }
+
+    expect team.first_sensor("zeroed_under_kg") == "null"
+    expect team.readiness(rig.a).json_at("sensors.0.problems") == problems
+  })
+}
+
+test "a sensor that's zeroed under load keeps its slots, and can relay" with scenarios {
+  with_server(() => {
+    rig = Rig { ..new_rig("ann", ["deck", "leg"]), reports: [healthy(1, [2]), healthy(2, [0, 1])] }
+    _ = rig.team.check_in(rig.reports)
+    rig.load(rig.a)
+    before = rig.team.gateway.get("/timetable")
+    expect before.json_at("sensors.0.route") == "[1,2,0]"
+
+    rig.team.zero(2)
+    rig.prepare(rig.b)
+    expect rig.team.gateway.get("/timetable").json_at("slots") == before.json_at("slots")
+    expect rig.team.status(rig.b) == "ready"
+  })
+}
+
+test "when unloadings race with a load and a zero, each weight is counted once" with scenarios {
+  with_server(() => {
+    rig = new_rig("ann", ["deck", "deck"])
+    rig.load(rig.a)
+    rig.prepare(rig.b)
+    paths: List<Text> = ["{rig.a}/unload", "{rig.a}/unload", "{rig.b}/load", "/sensors/1/zero"]
+    statuses = simulate(
+      only: [],
+      () => tasks.map_index(4, i => rig.team.captain.post(paths[i], "").status()),
+    )
+    expect statuses[..2].sorted() == [204, 409] and statuses[2..] == [204, 204]
+    rig.team.expect_weights(50, [rig.b])
+    expect rig.team.first_sensor("zeroed_under_kg") is "null" | "50" | "100" | "150"
+  })
+}
+
 // Creates one team. The next three tests find each route by themselves, given a stage in each
 // state.
 fn set_up_customer(name: Str) -> Customer {

@@ -3,20 +3,21 @@ import ./bridge { Bridge }
 import ./radio { Address, gateway }
 import ./sensor { Beam, Contact, Sensor, SensorId }
 
-pub type Remedy = zero | replace | replan | wait
+pub type Remedy = zero | zero_when_bare | replace | replan | wait
 
 // A sensor with a problem that `disqualifies` it doesn't cover its beam.
-pub table Problem       | remedy: Remedy | disqualifies: Bool {
-  silent                | :replace       | true
-  low_battery           | :replace       | false
-  missing_messages      | :replace       | false
-  missed_every_message  | :replace       | true
-  not_zeroed            | :zero          | true
-  no_route              | :replan        | true
-  no_slots              | :replan        | true
-  route_broken          | :replan        | true
-  timetable_unconfirmed | :wait          | true
-  nothing_sent          | :wait          | true
+pub table Problem       | remedy: Remedy  | disqualifies: Bool {
+  silent                | :replace        | true
+  low_battery           | :replace        | false
+  missing_messages      | :replace        | false
+  missed_every_message  | :replace        | true
+  not_zeroed            | :zero           | true
+  zeroed_under_load     | :zero_when_bare | true
+  no_route              | :replan         | true
+  no_slots              | :replan         | true
+  route_broken          | :replan         | true
+  timetable_unconfirmed | :wait           | true
+  nothing_sent          | :wait           | true
 }
 
 fn has_problem(
@@ -33,6 +34,7 @@ fn has_problem(
     :missing_messages => sensor.misses_too_many() and not is_cut_off(bridge, id, now)
     :missed_every_message => sensor.missed_every_message() and not is_cut_off(bridge, id, now)
     :not_zeroed => not sensor.is_zeroed
+    :zeroed_under_load => sensor.is_zeroed and not sensor.has_true_zero()
     :no_route => not (bridge.timetable is some(current) and current.routes.has(id))
     :no_slots => bridge.timetable is some(current)
       and current.routes.has(id)
@@ -118,18 +120,23 @@ fn is_excused(bridge: Bridge, id: SensorId, problem: Problem, now: Moment) -> Bo
 
 pub fn needs(bridge: Bridge, id: SensorId, remedy: Remedy, now: Moment) -> Bool {
   claim if remedy is :zero { result == not bridge.sensors[id].is_zeroed }
+  claim if remedy is :zero_when_bare {
+    result == (bridge.sensors[id].is_zeroed and bridge.sensors[id].zeroed_under_kg is not none)
+  }
+
   claim if remedy is :replace { result == is_faulty(bridge, id, now) }
 
   problems(bridge, id, now)
     .any(problem => problem.remedy == remedy and not is_excused(bridge, id, problem, now))
 }
 
-// The owner's words: a zeroed, responding sensor on the current timetable, whose latest report
-// shows that a message arrived.
+// The owner's words: a responding sensor on the current timetable, whose latest zero was taken on a
+// bare bridge, and whose latest report shows that a message arrived.
 spec fn is_watched(bridge: Bridge, beam: Beam, now: Moment) -> Bool {
   any id, sensor in bridge.sensors {
     sensor.beam == beam
       and sensor.is_zeroed
+      and sensor.zeroed_under_kg is none
       and sensor.latest is some(contact)
       and contact.at > now - 30s
       and bridge.timetable is some(current)
@@ -158,11 +165,12 @@ spec fn has_working_route(bridge: Bridge, id: SensorId, now: Moment) -> Bool {
     }
 }
 
-// Whether a sensor on the beam is zeroed, and sends readings that can get to the gateway.
+// Whether a sensor on the beam has a true zero, and sends readings that can get to the gateway.
 spec fn is_reporting(bridge: Bridge, beam: Beam, now: Moment) -> Bool {
   any id, sensor in bridge.sensors {
     sensor.beam == beam
       and sensor.is_zeroed
+      and sensor.zeroed_under_kg is none
       and bridge.timetable is some(current)
       and current.frame.readings(id) > 0
       and sensor.latest?.report.messages_sent != 0

@@ -14,7 +14,7 @@ fn after_report(report: CheckIn, now: Moment = noon) -> Bridge {
 test "a stage is ready once a sensor is zeroed, and it and its relay run the timetable" {
   var bridge = planned_bridge()
   expect problems(bridge, 2, noon) == [:not_zeroed, :timetable_unconfirmed]
-  expect bridge.zero(2, noon) and not may_load(bridge)
+  expect bridge.zero(2, none, noon) and not may_load(bridge)
   bridge.check_in([1, 3], [running("t1", 2, [1])], at_noon("unused"))
   expect problems(bridge, 2, noon) == [:timetable_unconfirmed] and not may_load(bridge)
   bridge.check_in([1, 3], [running("t1", 1, [0, 2])], at_noon("unused"))

@@ -57,6 +57,6 @@ pub fn planned_bridge() -> Bridge {
 pub fn ready_bridge() -> Bridge {
   var bridge = planned_bridge()
   bridge.check_in([1, 3], [running("t1", 1, [0, 2]), running("t1", 2, [1])], at_noon("unused"))
-  expect bridge.zero(2, noon)
+  expect bridge.zero(2, none, noon)
   bridge
 }

@@ -30,7 +30,14 @@ pub data CheckIn is json.Json {
 // A check-in, and when it reached the service.
 pub data Contact { at: Moment, report: CheckIn }
 
-pub data Sensor { beam: Beam, latest: Contact? = none, is_zeroed: Bool = false }
+pub data Sensor {
+  beam: Beam,
+  latest: Contact? = none,
+  is_zeroed: Bool = false,
+  // What was on the bridge when it was zeroed. It's none if the bridge was bare, or there's no
+  // zero.
+  zeroed_under_kg: Int? = none,
+}
 
 const silent_after = 30s
 const min_battery_percent = 20
@@ -44,11 +51,19 @@ pub fn Sensor.is_responding(self, now: Moment) -> Bool {
   @latest is some(contact) and is_recent(contact.at, now)
 }
 
+pub fn Sensor.has_true_zero(self) -> Bool { @is_zeroed and @zeroed_under_kg is none }
+
 // A sensor loses its zero when it restarts.
 pub fn Sensor.check_in(edit self, report: CheckIn, now: Moment) {
   claim @is_zeroed == (old @is_zeroed and (old @latest)?.report.boot == report.boot)
+  claim @zeroed_under_kg
+    == if (old @latest)?.report.boot == report.boot { old @zeroed_under_kg } else { none }
 
-  if @latest?.report.boot != report.boot { @is_zeroed = false }
+  if @latest?.report.boot != report.boot {
+    @is_zeroed = false
+    @zeroed_under_kg = none
+  }
+
   @latest = Contact { at: now, report }
 }
 

@@ -19,6 +19,7 @@ pub data SensorView {
   beam: Beam,
   responding: Bool,
   zeroed: Bool,
+  zeroed_under_kg: Int?,
   last_check_in: Contact?,
 }
 
@@ -30,6 +31,7 @@ fn view_of(id: SensorId, sensor: Sensor, now: Moment) -> SensorView {
     beam: sensor.beam,
     responding: sensor.is_responding(now),
     zeroed: sensor.is_zeroed,
+    zeroed_under_kg: sensor.zeroed_under_kg,
     last_check_in: sensor.latest,
   }
 }
@@ -69,12 +71,17 @@ fn unmount(caller: SignedIn<Text>, request: Request, id: SensorId) -> Response {
   })
 }
 
+// Returns none if the bridge is bare, which it isn't under a stage of 0 kg.
+fn weight_on_bridge(state: State, viewer: Viewer) -> Int? {
+  if state.is_bare(viewer.team()) { none } else { access.total_kg(state, viewer) }
+}
+
 fn zero(caller: SignedIn<Text>, request: Request, id: SensorId) -> Response {
   database.write(request, caller, (state, tx) => {
     viewer = access.writer_for(tx)
     var bridge = access.bridge(state, viewer)
     if not bridge.sensors.has(id) { fail error.not_found() }
-    if not bridge.zero(id, tx.now) {
+    if not bridge.zero(id, weight_on_bridge(state, viewer), tx.now) {
       fail error.conflict("the sensor has to check in first", code: "sensor_silent")
     }
 

@@ -39,6 +39,12 @@ pub spec fn State.carries(self, team: Str, id: Str) -> Bool {
     and stage.unloaded_at is none
 }
 
+pub fn State.is_bare(self, team: Str) -> Bool {
+  claim result == every id: Text { not @carries(team, id) }
+
+  @stages.count_by(it => it.on_bridge, team) == 0
+}
+
 // The ids of the stages whose weight is on.
 pub fn State.stages_on(self, team: Str) -> List<Text> {
   claim every id: Text { result.has(id) == @carries(team, id) }
@@ -93,6 +99,18 @@ pub State is saved_state.Stored {
     kept_remembers_interference =
       tx.keeps_rule("interference is remembered until a sensor is deleted", remembers_interference)
     proved require kept_remembers_interference
+
+    true_zeros_when_bare = bridges.all_changes(before.bridges, (team, old_row, new_row) => {
+      now = new_row?.read(reader) else return true
+      after.is_bare(team) or now.sensors.all((id, sensor) => {
+        not sensor.has_true_zero()
+          or old_row?.read(reader)?.sensors.get(id)?.has_true_zero() == true
+      })
+    })
+
+    kept_true_zeros_when_bare =
+      tx.keeps_rule("a true zero is taken only on a bare bridge", true_zeros_when_bare)
+    proved require kept_true_zeros_when_bare
 
     // A proof starts from any rows at all, so the rule is that a match is never lost.
     planned_for_stage =

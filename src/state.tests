@@ -140,6 +140,19 @@ test "the only change to a loaded stage is one unloading, dated when it's record
   expect not is_allowed(before, "ann", state => state.stages.remove(("ann", "first")))
 }
 
+test "a true zero is taken only on a bare bridge" {
+  var before = state_of(["ann"]), bridge = planned_bridge()
+  if each(false, true) { expect bridge.zero(2, 100, noon) }
+  put_bridge(edit before, bridge)
+  expect bridge.zero(2, none, noon)
+  expect is_allowed(before, "ann", state => put_bridge(edit state, bridge))
+
+  load_first(edit before)
+  expect not is_allowed(before, "ann", state => put_bridge(edit state, bridge))
+  expect bridge.zero(2, 0, noon)
+  expect is_allowed(before, "ann", state => put_bridge(edit state, bridge))
+}
+
 test "a removed team's data is deleted, and nobody else's is" {
   var state = state_of(["ann", "bo"]), tx = saved_state.fake_tx("ann", Moment.epoch())
   state.remove_member(edit tx, "ann")
