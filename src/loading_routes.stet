@@ -38,6 +38,7 @@ pub data Report is Json {
   gateway_silent: Bool,
   uncovered_beams: List<Beam>,
   on_old_timetable: List<SensorId>,
+  needs_unloading: Bool,
   needs_zeroing: List<SensorId>,
   needs_replacement: List<SensorId>,
   needs_new_timetable: List<SensorId>,
@@ -91,6 +92,16 @@ fn report_on(bridge: Bridge, stage_id: Str, stage: Stage, is_bare: Bool, now: Mo
       == (bridge.sensors.has(id) and readiness.is_faulty(bridge, id, now))
   }
 
+  claim result.needs_unloading
+    == (not is_bare and any beam in stage.critical_beams {
+      every _, sensor in bridge.sensors {
+        sensor.beam != beam or not sensor.is_zeroed or sensor.zeroed_under_kg is not none
+      }
+    })
+
+  // The captain is never told both to add a weight and to take them all off.
+  claim not (result.status is :ready and result.needs_unloading)
+
   var troubles = List<Trouble>()
   for id in bridge.sensors.keys().sorted() {
     (beam, problems) = (bridge.sensors[id].beam, readiness.problems(bridge, id, now))
@@ -104,6 +115,8 @@ fn report_on(bridge: Bridge, stage_id: Str, stage: Stage, is_bare: Bool, now: Mo
     gateway_silent: bridge.is_gateway_silent(now),
     uncovered_beams: uncovered(bridge, stage.critical_beams, now),
     on_old_timetable: readiness.on_old_timetable(bridge, now),
+    needs_unloading: not is_bare
+      and stage.critical_beams.any(beam => not readiness.has_true_zero(bridge, beam)),
     needs_zeroing: needing(bridge, useful_zeros, now),
     needs_replacement: needing(bridge, [:replace], now),
     needs_new_timetable: needing(bridge, [:replan], now),

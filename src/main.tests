@@ -60,9 +60,14 @@ fn Team.add_stage(self, critical_beams: List<Text>, weight_kg: Int? = none) -> T
 
 // Readies a stage for sensor 2's beam, with sensor 1 as its relay, and returns the stage's path.
 fn Team.ready_stage(self, beam: Str) -> Text {
-  stage = @add_stage([beam])
   _ = @check_in([healthy(1, [0, 2]), healthy(2, [1])])
   _ = @captain.post("/sensors/2/zero", "")
+  @next_stage(beam)
+}
+
+// The same for a later stage, which keeps sensor 2's zero.
+fn Team.next_stage(self, beam: Str) -> Text {
+  stage = @add_stage([beam])
   timetable = @captain.post("{stage}/timetable", `{"slot_count":9}`).text_at("id")
   _ = @check_in([running(timetable, 1, [0, 2]), running(timetable, 2, [1])])
   stage
@@ -704,12 +709,14 @@ test "a sensor that's zeroed under load covers nothing until it's zeroed on a ba
     restarted = team.readiness(rig.b)
     expect restarted.text_at("status") == "not_ready"
       and restarted.json_at("needs_zeroing") == "[1]"
+    expect restarted.json_at("needs_unloading") == "true"
 
     team.zero(1)
     under_load = team.readiness(rig.b)
     expect under_load.text_at("status") == "not_ready"
     expect under_load.json_at("uncovered_beams") == `["deck"]`
     expect under_load.json_at("needs_zeroing") == "[]"
+    expect under_load.json_at("needs_unloading") == "true"
     expect under_load.json_at("sensors")
       == `[{"id":1,"beam":"deck","critical":true,"problems":["zeroed_under_load"]}]`
     expect is_conflict(team.captain.post("{rig.b}/load", ""), "not_ready")
@@ -718,6 +725,7 @@ test "a sensor that's zeroed under load covers nothing until it's zeroed on a ba
     rig.unload(rig.a)
     bare = team.readiness(rig.b)
     expect bare.text_at("status") == "not_ready" and bare.json_at("needs_zeroing") == "[1]"
+    expect bare.json_at("needs_unloading") == "false"
 
     team.zero(1)
     expect team.status(rig.b) == "ready" and team.first_sensor("zeroed_under_kg") == "null"
@@ -762,6 +770,11 @@ test "a sensor that's zeroed under load keeps its slots, and can relay" with sce
     rig.prepare(rig.b)
     expect rig.team.gateway.get("/timetable").json_at("slots") == before.json_at("slots")
     expect rig.team.status(rig.b) == "ready"
+    expect rig.team.readiness(rig.b).json_at("needs_unloading") == "false"
+
+    other = rig.team.readiness(rig.team.add_stage([each("leg", "brace")]))
+    expect other.text_at("status") == "needs_timetable"
+    expect other.json_at("needs_unloading") == "true"
   })
 }
 
@@ -781,6 +794,21 @@ test "when unloadings race with a load and a zero, each weight is counted once" 
   })
 }
 
+test "the bridge needs unloading only for want of a true zero, whatever the stage's status"
+    with scenarios {
+  with_server(() => {
+    rig = new_rig("ann", ["deck", "deck"])
+    for stage in [rig.a, rig.b] { rig.load(stage) }
+    rig.unload(rig.a)
+    rig.team.zero(1)
+    wait(30s)
+    stage = each(rig.a, rig.b, rig.c)
+    expect rig.team.readiness(stage).json_at("needs_unloading") == "false"
+    _ = rig.team.captain.delete("/sensors/2")
+    expect rig.team.readiness(stage).json_at("needs_unloading") == "true"
+  })
+}
+
 // Creates one team. The next three tests find each route by themselves, given a stage in each
 // state.
 fn set_up_customer(name: Str) -> Customer {
@@ -793,7 +821,7 @@ fn set_up_customer(name: Str) -> Customer {
     if comes_off { _ = team.captain.post("{stage}/unload", "") }
   }
 
-  _ = team.ready_stage("{name}-leg")
+  _ = team.next_stage("{name}-leg")
   spare = log_in(name)
   Customer {
     people: [team.captain, team.gateway],

@@ -195,6 +195,11 @@ pub fn is_covered(bridge: Bridge, beam: Beam, now: Moment) -> Bool {
   false
 }
 
+// Whether any sensor on the beam has a true zero, healthy or not.
+pub fn has_true_zero(bridge: Bridge, beam: Beam) -> Bool {
+  bridge.sensors.any((_, sensor) => sensor.beam == beam and sensor.has_true_zero())
+}
+
 // Such a sensor could be speaking in any slot, whatever its beam and whether or not it has a route.
 pub spec fn runs_another_timetable(bridge: Bridge, id: SensorId, now: Moment) -> Bool {
   bridge.sensors.get(id)?.latest is some(Contact { at, report })
