@@ -8,6 +8,7 @@ import server/http
 import server/private_rows { Private, Reader }
 import server/saved_state { Tx }
 import ./bridge { Bridge }
+import ./record { Record }
 import ./stage { Stage }
 import ./state { State }
 
@@ -92,4 +93,13 @@ pub fn add_stage(edit state: State, viewer: Viewer, id: Str, take new: Stage) {
 
 pub fn save_stage(edit state: State, viewer: Viewer, id: Str, take changed: Stage) {
   state.stages.put((viewer.team(), id), Private(viewer.team(), changed))
+}
+
+pub fn record(state: State, viewer: Viewer, stage_id: Str) -> Record {
+  stored = error.found(state.records.get((viewer.team(), stage_id)))
+  stored.read(viewer.reader) else panic("a record is stored under its owner's id")
+}
+
+pub fn add_record(edit state: State, viewer: Viewer, stage_id: Str, take new: Record) {
+  state.records.insert((viewer.team(), stage_id), Private(viewer.team(), new))
 }

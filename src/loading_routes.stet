@@ -6,6 +6,7 @@ import server/verbs { Verbs }
 import ./access { Viewer }
 import ./bridge { Bridge }
 import ./readiness { Problem, Remedy }
+import ./record { Record }
 import ./sensor { Beam, SensorId }
 import ./stage { Stage }
 import ./state { database, State }
@@ -139,12 +140,15 @@ fn load(caller: SignedIn<Text>, request: Request, id: Str) -> Response {
   database.write(request, caller, (state, tx) => {
     viewer = access.writer_for(tx)
     stage = access.never_loaded_stage(state, viewer, id)
-    if not readiness.is_ready(access.bridge(state, viewer), id, stage.critical_beams, tx.now) {
+    bridge = access.bridge(state, viewer)
+    if not readiness.is_ready(bridge, id, stage.critical_beams, tx.now) {
       fail error.conflict("the stage isn't ready", code: "not_ready")
     }
 
     loaded = Stage { ..stage, loaded_at: tx.now, load_id: tx.new_id() }
     access.save_stage(edit state, viewer, id, loaded)
+    total_kg = access.total_kg(state, viewer)
+    access.add_record(edit state, viewer, id, Record(bridge, total_kg, tx.now))
     http.empty(204)
   })
 }

@@ -85,6 +85,7 @@ fn Team.switch_on(self, reports: [CheckIn]) {
 fn Team.plan(self, stage: Str) -> Text { @captain.post("{stage}/timetable", `{}`).text_at("id") }
 
 fn Team.readiness(self, stage: Str) -> Reply { @captain.get("{stage}/readiness") }
+fn Team.record(self, stage: Str) -> Reply { @captain.get("{stage}/record") }
 fn Team.status(self, stage: Str) -> Text { @readiness(stage).text_at("status") }
 
 test "a sensor needs an address and a beam's name" with scenarios {
@@ -612,6 +613,7 @@ test "a weight comes off once, and its stage can't then be loaded or deleted" wi
     rig = new_rig("ann", ["deck", "leg"])
     captain = rig.team.captain
     expect is_conflict(captain.post("{rig.a}/unload", ""), "not_loaded")
+    expect rig.team.record(rig.a).status() == 404
     rig.load(rig.a)
     before = captain.get("/stages")
     expect before.json_at("stages.0.unloaded_at") == "null"
@@ -681,6 +683,8 @@ test "the bridge has the weights that are on, in the order that they were loaded
     start([])
     rig.team.expect_weights(75, [rig.b, rig.c])
     expect rig.team.captain.get("/stages").body == listed and rig.team.status(rig.a) == "unloaded"
+    expect [rig.a, rig.b, rig.c].map(stage => rig.team.record(stage).int_at("total_kg"))
+      == [150, 50, 175]
 
     wait(30s)
     rig.unload(rig.b)
@@ -806,6 +810,61 @@ test "the bridge needs unloading only for want of a true zero, whatever the stag
     expect rig.team.readiness(stage).json_at("needs_unloading") == "false"
     _ = rig.team.captain.delete("/sensors/2")
     expect rig.team.readiness(stage).json_at("needs_unloading") == "true"
+  })
+}
+
+test "a record says how things stood at its load, whatever happens later" with scenarios {
+  with_server(() => {
+    rig = new_rig("ann", ["deck", "deck", "leg"])
+    team = rig.team
+    _ = team.captain.put("/sensors/4", `{"beam":"brace"}`)
+    rig.load(rig.a)
+    team.zero(2)
+    rig.load(rig.b)
+
+    (first, second) = (team.record(rig.a), team.record(rig.b))
+    expect second.text_at("loaded_at") == team.captain.get("/stages").text_at("stages.1.loaded_at")
+    expect second.int_at("total_kg") == 150
+    expect second.text_at("timetable") == team.gateway.get("/timetable").text_at("id")
+    sensors = [
+      `{"id":1,"beam":"deck","sampling_hz":89,"zeroed_under_kg":null,"problems":[]}`,
+      `{"id":2,"beam":"deck","sampling_hz":89,"zeroed_under_kg":100,"problems":["zeroed_under_load"]}`,
+      `{"id":3,"beam":"leg","sampling_hz":22,"zeroed_under_kg":null,"problems":[]}`,
+      `{"id":4,"beam":"brace","sampling_hz":0,"zeroed_under_kg":null,"problems":["silent","not_zeroed","no_route"]}`,
+    ]
+
+    expect second.json_at("sensors") == "[{sensors.join(",")}]"
+    expect first.json_at("sensors.1.zeroed_under_kg") == "null"
+    expect first.json_at("sensors.1.problems") == "[]"
+
+    expect team.captain.put("/sensors/1", `{"beam":"leg"}`).status() == 204
+    expect team.captain.delete("/sensors/3").status() == 204
+    for stage in [rig.a, rig.b] { rig.unload(stage) }
+    team.zero(2)
+    _ = team.plan(rig.c)
+    if each(false, true) {
+      kill()
+      start([])
+    }
+
+    expect team.record(rig.a).body == first.body and team.record(rig.b).body == second.body
+  })
+}
+
+test "one team's weights are nothing to another team, or to a gateway" with scenarios {
+  with_server(() => {
+    ann = new_rig("ann", ["deck", "leg"])
+    ann.load(ann.a)
+    bo = new_rig("bo", ["deck", "leg"]).team
+    bo.expect_weights(0, [])
+    expect bo.first_sensor("zeroed") == "true" and bo.first_sensor("zeroed_under_kg") == "null"
+    expect bo.record(ann.a).status() == 404
+    expect bo.captain.post("{ann.a}/unload", "").status() == 404
+
+    gateway = ann.team.gateway
+    expect gateway.get("/bridge").status() == 401 and gateway.get("{ann.a}/record").status() == 401
+    expect gateway.post("{ann.a}/unload", "").status() == 401
+    ann.team.expect_weights(100, [ann.a])
   })
 }
 

@@ -4,19 +4,23 @@ import server/private_rows { Private }
 import ./access { Viewer }
 import ./bridge { Bridge }
 import ./loading_routes { Report }
+import ./record { Record }
 import ./sensor_routes { SensorList }
 import ./stage { Stage }
 import ./state { State }
 import ./timetable_routes { TimetableView }
+import ./weight_routes { Weights }
 
 // Add a case for each new GET. `GET /stages` is left to the tests, since a proof can't tell that a
 // walk finds the same rows in a table that has changed.
-pub type Get = sensors | timetable | readiness(stage_id: Text)
+pub type Get = sensors | timetable | readiness(stage_id: Text) | weights | record(stage_id: Text)
 
 type Outcome =
   | sensors(SensorList)
   | timetable(TimetableView)
   | report(Report)
+  | weights(Weights)
+  | record(Record)
   | refused(error.Error)
 
 fn outcome_of(state: State, viewer: Viewer, get: Get, now: Moment) -> Outcome {
@@ -26,11 +30,16 @@ fn outcome_of(state: State, viewer: Viewer, get: Get, now: Moment) -> Outcome {
       :timetable(timetable_routes.view_for(state, viewer) catch e { return :refused(e) })
     :readiness(id) =>
       :report(loading_routes.report_for(state, viewer, id, now) catch e { return :refused(e) })
+    :weights => :weights(weight_routes.weights_for(state, viewer))
+    :record(id) => :record(access.record(state, viewer, id) catch e { return :refused(e) })
   }
 }
 
 // A row that's none is removed.
-pub type Edit = bridge(Private<Bridge>?) | stage(id: Text, row: Private<Stage>?)
+pub type Edit =
+  | bridge(Private<Bridge>?)
+  | stage(id: Text, row: Private<Stage>?)
+  | record(id: Text, row: Private<Record>?)
 
 pub fn another_team_changes_no_reply(
   edit state: State,
@@ -49,6 +58,8 @@ pub fn another_team_changes_no_reply(
     :bridge(none) => state.bridges.remove(team)
     :stage(id, some(row)) => state.stages.put((team, id), row)
     :stage(id, none) => state.stages.remove((team, id))
+    :record(id, some(row)) => state.records.put((team, id), row)
+    :record(id, none) => state.records.remove((team, id))
   }
 
   after = outcome_of(state, viewer, get, now)

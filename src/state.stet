@@ -4,6 +4,7 @@ import server/saved_state { Tx }
 import server/store
 import ./bridge { Bridge, Stamp }
 import ./readiness
+import ./record { Record }
 import ./stage { Stage }
 
 // Finds the stages whose weight is on each team's bridge.
@@ -23,6 +24,8 @@ pub type State {
   // by team and id
   pub stages: store.Table<(Text, Text), Private<Stage>, store.InMemory, StageIndexes> =
     store.Table(),
+  // By team and stage. A record is large, so it's kept apart from its stage, which is read often.
+  pub records: store.Table<(Text, Text), Private<Record>> = store.Table(),
 }
 
 pub State is store.Tables
@@ -55,9 +58,11 @@ pub fn State.stages_on(self, team: Str) -> List<Text> {
 
 // Deletes a removed team's data. The library calls it as that team.
 pub fn State.remove_member(edit self, edit tx: Tx, _member_id: Str) {
-  State { bridges: _, stages: _ } = self  // A new table won't compile until it's listed here.
+  // A new table won't compile until it's listed here.
+  State { bridges: _, stages: _, records: _ } = self
   @bridges.remove(tx.user_id)
   _ = @stages.remove_range(:under(tx.user_id))
+  _ = @records.remove_range(:under(tx.user_id))
 }
 
 // Whether a team's timetable, if it has one, is for one of its stages and just that stage's beams.
@@ -73,7 +78,7 @@ pub State is saved_state.Stored {
   keeps_members = true
 
   fn rules(before: State, after: State, edit tx: Tx) {
-    State { bridges, stages } = after  // A new table won't compile until it's listed here.
+    State { bridges, stages, records } = after  // A new table won't compile until it's listed here.
 
     only_own_bridge = bridges.all_changes(before.bridges, (team, _, _) => team == tx.user_id)
       and bridges.all_new_values(before.bridges, row => row.owner, team => team == tx.user_id)
@@ -84,6 +89,12 @@ pub State is saved_state.Stored {
       and stages.all_new_values(before.stages, row => row.owner, team => team == tx.user_id)
     kept_only_own_stages = tx.keeps_rule("a team can change only its own stages", only_own_stages)
     proved require kept_only_own_stages
+
+    only_own_records = records.all_changes(before.records, ((team, _), _, _) => team == tx.user_id)
+      and records.all_new_values(before.records, row => row.owner, team => team == tx.user_id)
+    kept_only_own_records =
+      tx.keeps_rule("a team can change only its own records", only_own_records)
+    proved require kept_only_own_records
 
     reader = private_rows.read_as(tx.user_id)
 
@@ -164,6 +175,28 @@ pub State is saved_state.Stored {
       loaded_is_final or has_left,
     )
     proved require kept_loaded_is_final
+
+    load_has_record = stages.all_changes(before.stages, (key, old_row, row) => {
+      if old_row?.read(reader)?.loaded_at is not none { return true }
+      loaded_at = row?.read(reader)?.loaded_at else return true
+      records.get(key)?.read(reader)?.loaded_at == loaded_at
+    })
+
+    kept_load_has_record = tx.keeps_rule("each load is given a record", load_has_record)
+    proved require kept_load_has_record
+
+    record_is_final = records.all_changes(before.records, (key, old_row, row) => {
+      if row is none { return has_left }
+      old_row is none
+        and before.stages.get(key)?.read(reader)?.loaded_at is none
+        and stages.get(key)?.read(reader)?.loaded_at is not none
+    })
+
+    kept_record_is_final = tx.keeps_rule(
+      "a record is made only by its load, and is kept until its team leaves",
+      record_is_final,
+    )
+    proved require kept_record_is_final
 
     tx.guard_rule(
       "a team has at most 10,000 stages",

@@ -81,7 +81,12 @@ test "interference is remembered until a sensor is deleted" {
   expect not is_allowed(before, "ann", state => put_bridge(edit state, bridge))
 }
 
+fn add_record(edit state: State, team: Str, at: Moment = noon) {
+  state.records.put((team, "first"), Private(team, Record(ready_bridge(), 0, at)))
+}
+
 fn load_first(edit state: State) {
+  add_record(edit state, "ann")
   state.stages.put(("ann", "first"), Private("ann", Stage { ..midspan, loaded_at: noon }))
 }
 
@@ -101,12 +106,11 @@ test "a stage is loaded only while it's ready" {
 test "a load is dated when it's recorded" {
   var before = state_of(["ann"])
   put_bridge(edit before, ready_bridge())
-  loaded = Stage { ..midspan, loaded_at: each(noon - 1ms, noon + 1ms) }
-  expect not is_allowed(
-    before,
-    "ann",
-    state => state.stages.put(("ann", "first"), Private("ann", loaded)),
-  )
+  loaded_at = each(noon - 1ms, noon + 1ms)
+  expect not is_allowed(before, "ann", state => {
+    add_record(edit state, "ann", loaded_at)
+    state.stages.put(("ann", "first"), Private("ann", Stage { ..midspan, loaded_at }))
+  })
 }
 
 test "a loaded stage is kept until its team leaves" {
@@ -153,9 +157,35 @@ test "a true zero is taken only on a bare bridge" {
   expect is_allowed(before, "ann", state => put_bridge(edit state, bridge))
 }
 
+test "each load is given a record, and nothing else is" {
+  var before = state_of(["ann"])
+  put_bridge(edit before, ready_bridge())
+  loaded = Stage { ..midspan, loaded_at: noon }
+  expect not may_save_first(before, loaded)
+  expect not is_allowed(before, "ann", state => add_record(edit state, "ann"))
+  expect not is_allowed(before, "ann", state => {
+    load_first(edit state)
+    add_record(edit state, "ann", noon - 1ms)
+  })
+
+  // This stage was loaded before records were kept.
+  before.stages.put(("ann", "first"), Private("ann", loaded))
+  expect not is_allowed(before, "ann", state => add_record(edit state, "ann"))
+}
+
+test "a record never changes, and only its own team can remove it, by leaving" {
+  var before = state_of(["ann"])
+  load_first(edit before)
+  team = each("ann", "bo")
+  expect not is_allowed(before, team, state => add_record(edit state, "ann", noon + 1m))
+  expect not is_allowed(before, team, state => state.records.remove(("ann", "first")))
+}
+
 test "a removed team's data is deleted, and nobody else's is" {
   var state = state_of(["ann", "bo"]), tx = saved_state.fake_tx("ann", Moment.epoch())
+  for team in ["ann", "bo"] { add_record(edit state, team) }
   state.remove_member(edit tx, "ann")
+  expect state.records.size() == 1 and state.records.has(("bo", "first"))
   expect state.bridges.all().keys() == ["bo"]
   expect state.stages.size() == 1 and state.stages.has(("bo", "first"))
 }

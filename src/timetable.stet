@@ -20,6 +20,12 @@ pub data Brief {
 // `routes` has every sensor that could be reached, even if no slots were left for it.
 pub data Timetable { id: Text, brief: Brief, routes: Map<Address, Route>, frame: Frame }
 
+pub fn Timetable.frame_ms(self) -> Int { @brief.slot_count * @brief.slot_ms }
+
+pub fn Timetable.sampling_hz(self, sensor: Address) -> F64 {
+  F64(@frame.readings(sensor) * 1000) / F64(@frame_ms())
+}
+
 // Each reading travels along the route that's given for it, and arrives before the frame ends.
 pub spec fn Timetable.delivers_every_reading(self) -> Bool {
   routing.is_tree(@routes) and @frame.follows(@routes) and @frame.forwards_in_time()

@@ -39,18 +39,18 @@ fn view_of(current: Timetable) -> TimetableView {
   }
 
   Timetable { id, brief, routes, frame } = current
-  frame_ms = brief.slot_count * brief.slot_ms
-  sensors = routes.keys().sorted().map(sensor => {
-    readings = frame.readings(sensor)
-    sampling_hz = F64(readings * 1000) / F64(frame_ms)
-    Assignment { id: sensor, route: routes[sensor], readings_per_frame: readings, sampling_hz }
+  sensors = routes.keys().sorted().map(sensor => Assignment {
+    id: sensor,
+    route: routes[sensor],
+    readings_per_frame: frame.readings(sensor),
+    sampling_hz: current.sampling_hz(sensor),
   })
 
   TimetableView {
     id,
     stage: brief.stage,
     slot_ms: brief.slot_ms,
-    frame_ms,
+    frame_ms: current.frame_ms(),
     sensors,
     slots: frame.slots,
   }
