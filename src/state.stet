@@ -96,6 +96,13 @@ pub State is saved_state.Stored {
       tx.keeps_rule("a team can change only its own records", only_own_records)
     proved require kept_only_own_records
 
+    // A team that leaves removes all of its own rows, and adds none. The other rules would only
+    // spend time on them, and there can be 20,000.
+    has_left = not bridges.has(tx.user_id)
+      and stages.count_under(tx.user_id) == 0
+      and records.count_under(tx.user_id) == 0
+    if has_left { return }
+
     reader = private_rows.read_as(tx.user_id)
 
     remembers_interference = bridges.all_changes(before.bridges, (_, old_row, new_row) => {
@@ -169,10 +176,9 @@ pub State is saved_state.Stored {
       was.loaded_at is none or row?.read(reader) == Stage { ..was, unloaded_at: tx.now }
     })
 
-    has_left = not bridges.has(tx.user_id) and stages.count_under(tx.user_id) == 0
     kept_loaded_is_final = tx.keeps_rule(
       "a loaded stage is only ever unloaded, and is kept until its team leaves",
-      loaded_is_final or has_left,
+      loaded_is_final,
     )
     proved require kept_loaded_is_final
 
@@ -185,8 +191,7 @@ pub State is saved_state.Stored {
     kept_load_has_record = tx.keeps_rule("each load is given a record", load_has_record)
     proved require kept_load_has_record
 
-    record_is_final = records.all_changes(before.records, (key, old_row, row) => {
-      if row is none { return has_left }
+    record_is_final = records.all_changes(before.records, (key, old_row, _) => {
       old_row is none
         and before.stages.get(key)?.read(reader)?.loaded_at is none
         and stages.get(key)?.read(reader)?.loaded_at is not none

@@ -179,6 +179,10 @@ test "a record never changes, and only its own team can remove it, by leaving" {
   team = each("ann", "bo")
   expect not is_allowed(before, team, state => add_record(edit state, "ann", noon + 1m))
   expect not is_allowed(before, team, state => state.records.remove(("ann", "first")))
+  expect not is_allowed(before, team, state => {
+    state.bridges.remove("ann")
+    state.stages.remove(("ann", "first"))
+  })
 }
 
 test "a removed team's data is deleted, and nobody else's is" {
