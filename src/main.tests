@@ -940,7 +940,12 @@ test "an old session needs the password to delete the account" with scenarios {
 // The rest of this file runs random steps of a test in the lab, beside the team's own notebook.
 type Radio = SensorId where it <= 4
 type Part = deck | arch | leg
-type Weight = light | heavy
+
+table Weight | kg: Int {
+  hanger     | 0
+  light      | 25
+  heavy      | 100
+}
 
 table Traffic | sent: u32 | missed: u32 {
   clear       | 100       | 0
@@ -961,6 +966,8 @@ type Step =
   | check_in
   | empty_batch
   | load(Weight)
+  | prepare_and_load(Weight)
+  | unload(Weight)
   | pause
   | crash
 
@@ -970,7 +977,7 @@ type Steps = List<Step> where it.size <= 12
 const usual_neighbors: List<List<Address>> = [[1, 3], [0, 2], [1], [0, 4], [3]]
 
 fn Weight.critical_beams(self) -> List<Text> {
-  if self is :light { ["deck"] } else { ["deck", "arch"] }
+  if self is :heavy { ["deck", "arch"] } else { ["deck"] }
 }
 
 data Hop { sender: Address, receiver: Address }
@@ -980,11 +987,13 @@ data Served is json.Json { id: Text, stage: Text, sensors: List<Given>, slots: L
 data Noted {
   beam: Text,
   is_zeroed: Bool = false,
+  zeroed_under: List<Weight> = [],
   heard_at: Moment? = none,
   runs: Text? = none,
   traffic: Traffic = :clear,
 }
 
+fn Noted.has_true_zero(self) -> Bool { @is_zeroed and @zeroed_under.is_empty() }
 fn Noted.is_responding(self) -> Bool { @heard_at is some(at) and Clock.now() - at < 30s }
 
 data Lab {
@@ -994,7 +1003,8 @@ data Lab {
   restarts: Map<Address, u32> = Map(),
   hears: Set<(Address, Address)> = Set(),
   ever_heard: Set<(Address, Address)> = Set(),
-  loaded: Set<Weight> = Set(),
+  on_bridge: List<Weight> = [],
+  records: Map<Weight, Text> = Map(),  // as each was first shown
   last_batch_at: Moment? = none,
 }
 
@@ -1039,6 +1049,26 @@ fn Lab.report(
   @note_neighbors(id, hears)
 }
 
+fn Lab.expect_sensors(self, shown: Reply) {
+  expect shown.int_at("sensors.size") == @sensors.size
+  for i, id in @sensors.keys().sorted() {
+    Noted { beam, zeroed_under, .. } = @sensors[id]
+    expect shown.int_at("sensors.{i}.id") == id and shown.text_at("sensors.{i}.beam") == beam
+    expect shown.json_at("sensors.{i}.zeroed_under_kg")
+      == if zeroed_under.is_empty() { "null" } else { "{zeroed_under.sum(weight => weight.kg)}" }
+  }
+}
+
+fn Lab.total_kg(self) -> Int { @on_bridge.sum(weight => weight.kg) }
+
+fn Lab.note_load(edit self, weight: Weight) {
+  @on_bridge.push(weight)
+  record = @team.record(@stages[Int(weight)])
+  expect record.int_at("total_kg") == @total_kg() and @served()?.id == record.text_at("timetable")
+  @expect_sensors(record)
+  @records[weight] = record.body
+}
+
 fn Lab.take_step(edit self, step: Step) {
   captain = copy @team.captain
   match step {
@@ -1056,7 +1086,11 @@ fn Lab.take_step(edit self, step: Step) {
     }
     :restart(id) => {
       @restarts.get_or_insert(id, 0) += 1
-      if edit @sensors.get(id) is some(noted) { noted.is_zeroed = false }
+      if edit @sensors.get(id) is some(noted) {
+        noted.is_zeroed = false
+        noted.zeroed_under = []
+      }
+
       @report(id, runs: none)
     }
     :overhear(id, other) => @report(id, @served()?.id, [other])
@@ -1070,7 +1104,10 @@ fn Lab.take_step(edit self, step: Step) {
       }
 
       expect status == if noted.is_responding() { 204 } else { 409 }
-      if status == 204 { noted.is_zeroed = true }
+      if status == 204 {
+        noted.is_zeroed = true
+        noted.zeroed_under = @on_bridge
+      }
     }
     :plan(weight) => {
       path = "{@stages[Int(weight)]}/timetable"
@@ -1085,7 +1122,15 @@ fn Lab.take_step(edit self, step: Step) {
       may_load = @status(weight) == "ready"
       expect captain.post("{@stages[Int(weight)]}/load", "").status()
         == if may_load { 204 } else { 409 }
-      if may_load { @loaded.add(weight) }
+      if may_load { @note_load(weight) }
+    }
+    :prepare_and_load(weight) => for part in [Step.plan(weight), :check_in, :load(weight)] {
+      @take_step(part)
+    }
+    :unload(weight) => {
+      expect captain.post("{@stages[Int(weight)]}/unload", "").status()
+        == if @on_bridge.has(weight) { 204 } else { 409 }
+      @on_bridge.retain(other => other != weight)
     }
     :pause => wait(20s)
     :crash => {
@@ -1114,13 +1159,14 @@ fn Lab.out_of_step(self) -> List<Address> {
 }
 
 fn Lab.status(self, weight: Weight) -> Text {
-  if @loaded.has(weight) { return "loaded" }
+  if @on_bridge.has(weight) { return "loaded" }
+  if @records.has(weight) { return "unloaded" }
   served = @served() else return "needs_timetable"
   if "/stages/{served.stage}" != @stages[Int(weight)] { return "needs_timetable" }
   if not @out_of_step().is_empty() { return "not_ready" }
 
   covered = served.sensors
-    .filter(given => given.readings_per_frame > 0 and @sensors[given.id].is_zeroed)
+    .filter(given => given.readings_per_frame > 0 and @sensors[given.id].has_true_zero())
     .filter(given => @sensors[given.id].traffic is not :idle)
     .filter(given => @is_getting_through(given.route, served.id))
     .map(given => @sensors[given.id].beam)
@@ -1141,17 +1187,42 @@ fn Lab.is_to_blame(self, id: Address) -> Bool {
     and route[1..route.size - 1].all(relay => @sensors[relay].traffic.missed == 0)
 }
 
+fn Lab.expect_stage(self, weight: Weight) {
+  report = @team.readiness(@stages[Int(weight)])
+  expect report.text_at("status") == @status(weight)
+
+  with_true_zeros =
+    @sensors.values().filter(noted => noted.has_true_zero()).map(noted => noted.beam)
+  can_go_on =
+    @on_bridge.is_empty() or weight.critical_beams().all(beam => with_true_zeros.has(beam))
+  expect report.json_at("needs_unloading") == "{not can_go_on}"
+
+  record = @team.record(@stages[Int(weight)])
+  expect if @records.get(weight) is some(first) {
+    record.body == first
+  } else {
+    record.status() == 404
+  }
+}
+
+fn Lab.is_worth_zeroing(self, id: Address) -> Bool {
+  if @on_bridge.is_empty() { not @sensors[id].has_true_zero() } else { not @sensors[id].is_zeroed }
+}
+
 fn Lab.expect_agreement(self) {
-  for weight in Weight.all { expect @team.status(@stages[Int(weight)]) == @status(weight) }
+  for weight in Weight.all { @expect_stage(weight) }
+  @team.expect_weights(@total_kg(), @on_bridge.map(weight => @stages[Int(weight)]))
 
   report = @team.readiness(@stages[0])
   expect report.json_at("on_old_timetable") == json.encode(@out_of_step())
   expect report.json_at("gateway_silent") == "{not @hears_gateway()}"
   expect report.json_at("needs_replacement")
     == json.encode(@sensors.keys().sorted().filter(id => @is_to_blame(id)))
+  expect report.json_at("needs_zeroing")
+    == json.encode(@sensors.keys().sorted().filter(id => @is_worth_zeroing(id)))
 
   listed = @team.captain.get("/sensors")
-  expect listed.int_at("sensors.size") == @sensors.size
+  @expect_sensors(listed)
   for i, id in @sensors.keys().sorted() {
     expect listed.json_at("sensors.{i}.zeroed") == "{@sensors[id].is_zeroed}"
   }
@@ -1165,13 +1236,14 @@ fn Lab.expect_agreement(self) {
   }
 }
 
-test "the service agrees with the team's notebook" (steps: Steps) with scenarios {
+test "the service agrees with the team's notebook" (first_on: Weight?, steps: Steps)
+    with scenarios {
   set_time_limit(120s)
   with_server(() => {
     team = new_team("ann", [])
     var lab = Lab {
       team,
-      stages: Weight.all.map(weight => team.add_stage(weight.critical_beams())),
+      stages: Weight.all.map(weight => team.add_stage(weight.critical_beams(), weight.kg)),
     }
 
     setting_up: List<Step> = [
@@ -1188,6 +1260,7 @@ test "the service agrees with the team's notebook" (steps: Steps) with scenarios
 
     for step in setting_up { lab.take_step(step) }
     expect lab.status(:heavy) == "ready"
+    if first_on is some(weight) { lab.take_step(:prepare_and_load(weight)) }
     for step in steps {
       lab.take_step(step)
       lab.expect_agreement()

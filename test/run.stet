@@ -1,4 +1,4 @@
-// Runs the largest bridges through the built server, from mounting the sensors to loading, and
+// Runs the largest bridges through the built server, from mounting the sensors to unloading, and
 // kills it after each one. PROGRAM is the server's path, and URL is where it will listen.
 import error
 import exec
@@ -13,6 +13,8 @@ data Joined is Json { token: Text }
 data NewKey is Json { key: Text }
 data Saved is Json { id: Text }
 data Readiness is Json { status: Text }
+data Weights is Json { stages: List<Text> }
+data Record is Json { total_kg: Int, sensors: List<json.RawJson> }
 
 const last_sensor = 255
 
@@ -103,7 +105,11 @@ fn main() {
     // The far end of a line makes the fullest timetable, with 255 hops to each reading.
     critical =
       List.filled_by(if layout is :line { 1 } else { last_sensor }, i => beam_of(last_sensor - i))
-    draft = json.object().put("name", "midspan").put("critical_beams", critical).finish()
+    draft = json.object()
+      .put("name", "midspan")
+      .put("critical_beams", critical)
+      .put("weight_kg", 10_000)
+      .finish()
     stage = captain.post_json<Saved>("/stages", draft).id
     timetable = timed(
       "planning",
@@ -123,11 +129,20 @@ fn main() {
     }))
 
     expect_status(captain, stage, "loaded")
+    record = timed("record", () => captain.get_json<Record>("/stages/{stage}/record"))
+    if record.total_kg != 10_000 or record.sensors.size != last_sensor {
+      panic("the record is wrong")
+    }
+
+    if captain.get_json<Weights>("/bridge").stages != [stage] { panic("the weight isn't on") }
 
     // Now every radio hears every other, so a timetable that shares any slot has to be replaced.
     check_in(gateway, :crowd, timetable.id)
     is_kept = gateway.get_json<Saved>("/timetable") == timetable
     if is_kept != (layout is :crowd) { panic("the timetable was wrongly kept or replaced") }
+
+    _ = captain.request("/stages/{stage}/unload", web.Request { method: "POST" })
+    expect_status(captain, stage, "unloaded")
   }
 
   // On Windows, :term is a kill.
