@@ -6,6 +6,7 @@ import json { Json }
 import settings
 import unix
 import web
+import ./launch { start }
 
 data Login is Json { name: Text, password: Text }
 data Joined is Json { token: Text }
@@ -69,15 +70,6 @@ fn timed<T: Owned>(label: Str, call: fn() -> T fails error.Error) -> T {
 fn expect_status(captain: web.Client, stage: Str, expected: Str) {
   status = timed("readiness", () => captain.get_json<Readiness>("/stages/{stage}/readiness")).status
   if status != expected { panic("the stage is {status}, and should be {expected}") }
-}
-
-// Starts the server, and waits until it says that it's ready.
-fn start() -> exec.Child {
-  program = settings.program("PROGRAM") else panic("PROGRAM isn't set")
-  options = exec.Start { output: :pipe, error: :inherit, overrides: exec.any_environment() }
-  :started(server) = exec.start(program, options) else panic("the server didn't start")
-  if Exec.stream(server, :output)?.next() is none { panic("the server didn't start") }
-  server
 }
 
 fn main() {
