@@ -92,6 +92,9 @@ pub fn add_stage(edit state: State, viewer: Viewer, id: Str, take new: Stage) {
 }
 
 pub fn save_stage(edit state: State, viewer: Viewer, id: Str, take changed: Stage) {
+  claim state.stages.row((viewer.team(), id))?.read(viewer.reader) == old changed
+  claim state.stages.differs_only_at((old state).stages, (viewer.team(), id))
+
   state.stages.put((viewer.team(), id), Private(viewer.team(), changed))
 }
 
@@ -101,5 +104,13 @@ pub fn record(state: State, viewer: Viewer, stage_id: Str) -> Record {
 }
 
 pub fn add_record(edit state: State, viewer: Viewer, stage_id: Str, take new: Record) {
+  // The record's total includes its own stage's weight.
+  proved require state.carries(viewer.team(), stage_id)
+  proved require new.total_kg == total_kg(state, viewer)
+  claim state.records.row((viewer.team(), stage_id))?.read(viewer.reader)?.loaded_at
+    == (old new).loaded_at
+  claim state.records.differs_only_at((old state).records, (viewer.team(), stage_id))
+  claim (old state).records.row((viewer.team(), stage_id)) is none
+
   state.records.insert((viewer.team(), stage_id), Private(viewer.team(), new))
 }

@@ -9,17 +9,15 @@ import ./sensor_routes { SensorList }
 import ./stage { Stage }
 import ./state { State }
 import ./timetable_routes { TimetableView }
-import ./weight_routes { Weights }
 
-// Add a case for each new GET. `GET /stages` is left to the tests, since a proof can't tell that a
-// walk finds the same rows in a table that has changed.
-pub type Get = sensors | timetable | readiness(stage_id: Text) | weights | record(stage_id: Text)
+// Add a case for each new GET. `GET /stages` and `GET /bridge` are left out, since a proof can't
+// tell that a walk finds the same rows in a table that has changed.
+pub type Get = sensors | timetable | readiness(stage_id: Text) | record(stage_id: Text)
 
 type Outcome =
   | sensors(SensorList)
   | timetable(TimetableView)
   | report(Report)
-  | weights(Weights)
   | record(Record)
   | refused(error.Error)
 
@@ -30,7 +28,6 @@ fn outcome_of(state: State, viewer: Viewer, get: Get, now: Moment) -> Outcome {
       :timetable(timetable_routes.view_for(state, viewer) catch e { return :refused(e) })
     :readiness(id) =>
       :report(loading_routes.report_for(state, viewer, id, now) catch e { return :refused(e) })
-    :weights => :weights(weight_routes.weights_for(state, viewer))
     :record(id) => :record(access.record(state, viewer, id) catch e { return :refused(e) })
   }
 }

@@ -71,21 +71,34 @@ fn unmount(caller: SignedIn<Text>, request: Request, id: SensorId) -> Response {
   })
 }
 
-// Returns none if the bridge is bare, which it isn't under a stage of 0 kg.
-fn weight_on_bridge(state: State, viewer: Viewer) -> Int? {
-  if state.is_bare(viewer.team()) { none } else { access.total_kg(state, viewer) }
-}
-
 fn zero(caller: SignedIn<Text>, request: Request, id: SensorId) -> Response {
   database.write(request, caller, (state, tx) => {
-    viewer = access.writer_for(tx)
-    var bridge = access.bridge(state, viewer)
-    if not bridge.sensors.has(id) { fail error.not_found() }
-    if not bridge.zero(id, weight_on_bridge(state, viewer), tx.now) {
-      fail error.conflict("the sensor has to check in first", code: "sensor_silent")
-    }
-
-    access.save_bridge(edit state, viewer, bridge)
+    save_zero(edit state, access.writer_for(tx), id, tx.now)
     http.empty(204)
   })
+}
+
+fn save_zero(edit state: State, viewer: Viewer, id: SensorId, now: Moment) {
+  // The latest zero is the one that counts, even if an earlier one was true.
+  claim if succeeds {
+    access.bridge(state, viewer).sensors.get(id) is some(sensor)
+      and sensor.is_zeroed
+      and (sensor.zeroed_under_kg is none) == (old state).is_bare(viewer.team())
+      and if sensor.zeroed_under_kg is some(kg) { kg == access.total_kg(old state, viewer) }
+  }
+
+  claim if succeeds {
+    every other, sensor in access.bridge(state, viewer).sensors {
+      other == id or access.bridge(old state, viewer).sensors.get(other) == sensor
+    }
+  }
+
+  var bridge = access.bridge(state, viewer)
+  if not bridge.sensors.has(id) { fail error.not_found() }
+  under_kg: Int? = if state.is_bare(viewer.team()) { none } else { access.total_kg(state, viewer) }
+  if not bridge.zero(id, under_kg, now) {
+    fail error.conflict("the sensor has to check in first", code: "sensor_silent")
+  }
+
+  access.save_bridge(edit state, viewer, bridge)
 }

@@ -13,7 +13,7 @@ pub data Stage {
   // Later loads have greater ids, whatever the clock does. One from before these were kept has "".
   load_id: Text = "",
   unloaded_at: Moment? = none,
-}
+} where unloaded_at is none or loaded_at is not none
 
 // Whether its weight is on the bridge now.
 pub fn Stage.is_on(self) -> Bool { @loaded_at is not none and @unloaded_at is none }

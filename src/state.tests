@@ -130,7 +130,11 @@ test "the only change to a loaded stage is one unloading, dated when it's record
   loaded = Stage { ..midspan, loaded_at: each(noon - 1h, noon + 1h) }
   unloaded = Stage { ..loaded, unloaded_at: noon }
   var before = state_of(["ann"])
-  expect not may_save_first(before, Stage { ..midspan, unloaded_at: noon })
+  put_bridge(edit before, ready_bridge())
+  expect not is_allowed(before, "ann", state => {
+    load_first(edit state)
+    state.stages.put(("ann", "first"), Private("ann", Stage { ..unloaded, loaded_at: noon }))
+  })
 
   before.stages.put(("ann", "first"), Private("ann", loaded))
   expect may_save_first(before, unloaded)
