@@ -5,7 +5,7 @@ import time
 import server/access_test { Customer }
 import server/request_search
 import server/scenarios {
-  Reply, TestClient, anonymous, as_user, day, kill, move_clock, start, wait,
+  Reply, TestClient, anonymous, as_user, day, kill, move_clock, set_disk_fault, start, wait,
 }
 import server/two_worlds
 import ./radio { Address }
@@ -556,6 +556,35 @@ test "whatever fails, an acknowledged load is kept and a retry gets the same ans
     timetable = team.gateway.get("/timetable").text_at("id")
     _ = team.check_in([running(timetable, 1, [0, 2]), running(timetable, 2, [1])])
     expect captain.post("{stage}/load", "").status() == 204 and team.status(stage) == "loaded"
+    expect team.record(stage).status() == 200
+  })
+}
+
+// This fault refuses every write, even one that would go in the store's reserve.
+test "a weight stays on until its unloading can be saved" with scenarios {
+  with_server(() => {
+    rig = new_rig("ann", ["deck"])
+    rig.load(rig.a)
+    set_disk_fault(:full)
+    expect rig.team.captain.post("{rig.a}/unload", "").status() == 507
+    rig.team.expect_weights(100, [rig.a])
+    set_disk_fault(:ok)
+    rig.unload(rig.a)
+  })
+}
+
+test "whatever fails, a weight comes off exactly when its stage is unloaded" with scenarios {
+  with_server(() => {
+    rig = new_rig("ann", ["deck"])
+    rig.load(rig.a)
+    reply = simulate(() => rig.team.captain.post("{rig.a}/unload", ""))
+    if rig.team.status(rig.a) != "unloaded" {
+      expect reply.end is not :status(204)
+      rig.team.expect_weights(100, [rig.a])
+      rig.unload(rig.a)
+    }
+
+    rig.team.expect_weights(0, [])
   })
 }
 
