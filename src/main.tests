@@ -811,6 +811,18 @@ test "a sensor that's zeroed under load keeps its slots, and can relay" with sce
   })
 }
 
+test "of two unloadings that race, just one is accepted" with scenarios {
+  with_server(() => {
+    rig = new_rig("ann", ["deck"])
+    rig.load(rig.a)
+    statuses = simulate(
+      only: [],
+      () => tasks.map_index(2, _ => rig.team.captain.post("{rig.a}/unload", "").status()),
+    )
+    expect statuses.sorted() == [204, 409]
+  })
+}
+
 test "when unloadings race with a load and a zero, each weight is counted once" with scenarios {
   with_server(() => {
     rig = new_rig("ann", ["deck", "deck"])
