@@ -1,5 +1,8 @@
 # Notes
 
+## Open question
+- Should the captain be able to correct a stage that has been loaded? The ticket for corrections doesn't mention one, and rule 4 forbids it, so it's refused. A wrong weight that's noticed only after the load therefore stays in the total until it's unloaded. Allowing it would leave records, and zeros taken under that weight, with the old total.
+
 ## What must always hold
 1. Transmissions that are known to interfere never share a time slot, even if we learn of it after the timetable was made.
 2. Every relay has enough slots to forward what it receives, as well as its own readings.
@@ -9,6 +12,8 @@
 6. No team sees or changes another team's test, and a gateway can't act as the captain.
 7. The captain sees which sensors to zero or replace, and isn't told to replace one for being cut off, for the gateway's silence, or for a relay's losses. One that was zeroed under load is listed for zeroing only while the bridge is bare.
 8. The total is always the sum of the weights that were loaded and not unloaded, and a weight that's on can always be unloaded.
+9. A correction changes only those of the stage's fields that it names, and one that's refused changes nothing.
+10. Correcting a name or a weight never makes the sensors confirm a timetable again.
 
 ## Other rules
 - A link needs both ends to have heard each other in their latest reports. One report from either end shows interference, which is remembered until one of the two sensors is deleted.
@@ -19,7 +24,7 @@
 - Check-ins travel outside the timetable. Every slot carries one reading over one hop.
 - A saved timetable stays until it's replaced, even one whose readings were shared by beam.
 - A timetable includes the sensors that are responding when it's made, whether or not they're zeroed.
-- The service replaces the timetable by itself only when a check-in shows a collision in it, or a sensor on it is moved or deleted. For a new sensor or a broken route, the captain plans again. Every new timetable has to be confirmed again.
+- The service replaces the timetable by itself only when a check-in shows a collision in it, a sensor on it is moved or deleted, or a correction changes its stage's list of critical beams, if only in order or repeats. For a new sensor or a broken route, the captain plans again. Every new timetable has to be confirmed again.
 - Missed messages don't put a sensor on the list to replace while the timetable gives it no route, its route is broken, or one of its relays isn't running the timetable or has itself missed over 20%. Before the first timetable, they do.
 - Counts from a route that has since been mended stand until the sensor's next report.
 - The captain zeroes a sensor, and that lasts from stage to stage. A zero is true or under load by the loads and unloadings that were recorded before it, so record an unloading before zeroing.
@@ -29,6 +34,7 @@
 - A report from a sensor that isn't mounted is ignored, whatever timetable it runs, and named in the reply. A batch with a bad report, or the same sensor twice, is refused whole.
 - A check-in is dated when it reaches the service, so a gateway mustn't send ones that it has held back.
 - Stages may be planned, loaded and unloaded in any order, and one that has been loaded or unloaded can still be planned. A stage can't be deleted once it has been loaded, or while the timetable is its own. A team has at most 10,000, counting those that are unloaded.
+- A correction that would change a loaded or unloaded stage gets 409 `already_loaded`. One that changes nothing, such as `{}` or the values that the stage has, is accepted for any stage.
 - Setting the clock back doesn't change the order of `GET /bridge` or stop an unloading, so `unloaded_at` can be before `loaded_at`. Stages that were loaded before weights were kept come first, by `loaded_at`.
 - A record's `sampling_hz` is the rate that the timetable gave the sensor, even if it had since fallen silent.
 - Making a key or deleting the account needs the `password` too, from ten minutes after logging in.
