@@ -77,7 +77,7 @@ pub fn load_order(state: State, viewer: Viewer) -> List<Text> {
   state.stages_on(viewer.team()).sorted_by(id => read_part(state, viewer, id, Stage.load_rank))
 }
 
-// A stage that may still be loaded or deleted.
+// A stage that may still be loaded, corrected or deleted.
 pub fn never_loaded_stage(state: State, viewer: Viewer, id: Str) -> Stage {
   found = stage(state, viewer, id)
   if found.loaded_at is not none {

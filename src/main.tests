@@ -909,6 +909,132 @@ test "one team's weights are nothing to another team, or to a gateway" with scen
   })
 }
 
+// Sensor 1 is on the deck and 2 on the leg. The first stage is ready, and the second isn't planned.
+data Drafts { team: Team, first: Text, second: Text }
+
+fn new_drafts() -> Drafts {
+  team = new_team("ann", ["deck", "leg"])
+  team.switch_on([healthy(1, [0]), healthy(2, [0])])
+  paths = [
+    `{"name":"first","critical_beams":["deck"],"weight_kg":500}`,
+    `{"name":"second","critical_beams":["deck"],"weight_kg":25}`,
+  ].map(draft => "/stages/{team.captain.post("/stages", draft).text_at("id")}")
+  team.confirm(team.plan(paths[0]))
+  expect team.status(paths[0]) == "ready"
+  Drafts { team, first: paths[0], second: paths[1] }
+}
+
+fn Team.confirm(self, timetable: Str) {
+  _ = @check_in([running(timetable, 1, [0]), running(timetable, 2, [0])])
+}
+
+// Returns the corrected stage's JSON.
+fn Team.correct(self, stage: Str, correction: Str) -> Text {
+  reply = @captain.patch(stage, correction)
+  expect reply.status() == 200
+  reply.body
+}
+
+fn Team.listed(self, index: Int) -> Text { @captain.get("/stages").json_at("stages.{index}") }
+
+// How a stage that has never been loaded is shown.
+fn stage_json(path: Str, name: Str, critical_beams: List<Text>, weight_kg: Int) -> Text {
+  fields = json.object()
+    .put("id", id_in(path))
+    .put("name", name)
+    .put("critical_beams", critical_beams)
+    .put("weight_kg", weight_kg)
+    .finish()
+  fields.trim_suffix(`}`) + `,"loaded_at":null,"unloaded_at":null}`
+}
+
+test "a stage whose weight is corrected stays ready, and is loaded with the new weight"
+    with scenarios {
+  with_server(() => {
+    Drafts { team, first, .. } = new_drafts()
+    timetable = team.gateway.get("/timetable").body
+    expect team.correct(first, `{"weight_kg":50}`) == stage_json(first, "first", ["deck"], 50)
+    expect team.gateway.get("/timetable").body == timetable and team.status(first) == "ready"
+
+    expect team.captain.post("{first}/load", "").status() == 204
+    team.expect_weights(50, [first])
+    expect team.record(first).int_at("total_kg") == 50
+  })
+}
+
+test "a corrected stage keeps its place in the list, and survives a crash" with scenarios {
+  with_server(() => {
+    Drafts { team, first, second } = new_drafts()
+    _ = team.correct(first, `{"name":"midspan","weight_kg":0}`)
+    kill()
+    start([])
+    expect team.listed(0) == stage_json(first, "midspan", ["deck"], 0)
+    expect team.listed(1) == stage_json(second, "second", ["deck"], 25)
+    expect team.status(first) == "ready"
+  })
+}
+
+test "a correction that's empty or bad changes nothing" with scenarios {
+  with_server(() => {
+    Drafts { team, second, .. } = new_drafts()
+    unchanged = stage_json(second, "second", ["deck"], 25)
+    expect team.correct(second, `{}`) == unchanged
+    bad_corrections: List<Text> = [
+      `{"name":"third","weight_kg":10001}`,
+      `{"name":""}`,
+      json.object().put("name", "é".repeat(201)).finish(),
+      `{"name":null}`,
+      `{"weight_kg":-1}`,
+      `{"weight_kg":2.5}`,
+      `{"weight_kg":null}`,
+      `{"id":"x"}`,
+      `{"name":"third","loaded_at":null}`,
+    ]
+
+    for bad in bad_corrections {
+      expect team.captain.patch(second, bad).status() == 400 and team.listed(1) == unchanged
+    }
+
+    expect team.correct(second, `{"weight_kg":10000}`)
+      == stage_json(second, "second", ["deck"], 10_000)
+  })
+}
+
+test "only its own captain can correct a stage, and only while it exists" with scenarios {
+  with_server(() => {
+    Drafts { team, second, .. } = new_drafts()
+    correction = each(`{"name":"third"}`, `{}`)
+    expect sign_up("bo").patch(second, correction).status() == 404
+    expect team.gateway.patch(second, correction).status() == 401
+    expect team.listed(1) == stage_json(second, "second", ["deck"], 25)
+    expect team.captain.delete(second).status() == 204
+    expect team.captain.patch(second, correction).status() == 404
+  })
+}
+
+test "a stage that has been loaded accepts only a correction that changes nothing" with scenarios {
+  with_server(() => {
+    Drafts { team, first, .. } = new_drafts()
+    expect team.captain.post("{first}/load", "").status() == 204
+    if each(false, true) {
+      expect team.captain.post("{first}/unload", "").status() == 204
+    }
+
+    paths: List<Text> = ["/stages", "/bridge", "/timetable", "{first}/record"]
+    before = paths.map(path => team.captain.get(path).body)
+
+    for correction in [`{"name":"midspan"}`, `{"weight_kg":50}`] {
+      expect is_conflict(team.captain.patch(first, correction), "already_loaded")
+    }
+
+    for correction in [`{}`, `{"name":"first","weight_kg":500}`] {
+      expect team.correct(first, correction) == team.listed(0)
+    }
+
+    expect paths.map(path => team.captain.get(path).body) == before
+  })
+}
+
 // Creates one team. The next three tests find each route by themselves, given a stage in each
 // state.
 fn set_up_customer(name: Str) -> Customer {

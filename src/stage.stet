@@ -1,4 +1,5 @@
 // A loading stage: one weight that goes on the bridge, and the beams that matter most under it.
+import json { Json }
 import ./sensor { Beam }
 
 pub type StageName = Text where 1 <= it.char_count() <= 200
@@ -21,4 +22,16 @@ pub fn Stage.is_on(self) -> Bool { @loaded_at is not none and @unloaded_at is no
 // Sorts stages in the order that they were loaded.
 pub fn Stage.load_rank(self) -> (Text, Moment) {
   (@load_id, @loaded_at else panic("the stage has been loaded"))
+}
+
+// New values for some of a stage's fields. One that's left out stays as it was.
+pub data Correction { name: StageName?, weight_kg: WeightKg? }
+pub Correction is Json { null_is_none = false }
+
+pub fn Stage.corrected(self, correction: Correction) -> Stage {
+  Stage {
+    ..self,
+    name: correction.name else @name,
+    weight_kg: correction.weight_kg else @weight_kg,
+  }
 }

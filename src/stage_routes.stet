@@ -3,13 +3,14 @@ import error
 import json { Json }
 import server/http { Created, Reply, Request, Response, SignedIn }
 import server/verbs { Verbs }
-import ./access
-import ./stage { CriticalBeams, Stage, StageName, WeightKg }
-import ./state { database }
+import ./access { Viewer }
+import ./stage { Correction, CriticalBeams, Stage, StageName, WeightKg }
+import ./state { database, State }
 
 pub fn add_routes(edit router: http.Router<Text>) {
   router.read("GET /stages", list)
   router.write("POST /stages", create)
+  router.write("PATCH /stages/:id", correct)
   router.write("DELETE /stages/:id", delete)
 }
 
@@ -63,6 +64,23 @@ fn create(caller: SignedIn<Text>, request: Request, new: NewStage) -> Response {
     access.add_stage(edit state, access.writer_for(tx), id, stage)
     Created(view_of(id, stage)).respond()
   })
+}
+
+fn correct(caller: SignedIn<Text>, request: Request, id: Str, correction: Correction) -> Response {
+  database.write(request, caller, (state, tx) => {
+    corrected = save_correction(edit state, access.writer_for(tx), id, correction)
+    http.json_of(200, view_of(id, corrected))
+  })
+}
+
+fn save_correction(edit state: State, viewer: Viewer, id: Str, correction: Correction) -> Stage {
+  stage = access.stage(state, viewer, id)
+  corrected = stage.corrected(correction)
+  if corrected == stage { return stage }  // Even a loaded stage accepts this.
+
+  _ = access.never_loaded_stage(state, viewer, id)
+  access.save_stage(edit state, viewer, id, corrected)
+  corrected
 }
 
 fn delete(caller: SignedIn<Text>, request: Request, id: Str) -> Response {
