@@ -245,9 +245,10 @@ test "a timetable that the service replaces keeps what the captain asked for" wi
     (stage, size) = (team.add_stage(["deck", "arch"]), `{"slot_count":30,"slot_ms":7}`)
     first = team.captain.post("{stage}/timetable", size)
 
-    _ = match each("collide", "move", "delete") {
+    _ = match each("collide", "move", "correct", "delete") {
       "collide" => team.check_in([healthy(1, [0, 2, 3]), healthy(3, [0, 4])])
       "move" => team.captain.put("/sensors/4", `{"beam":"leg"}`)
+      "correct" => team.captain.patch(stage, `{"critical_beams":["leg"]}`)
       else => team.captain.delete("/sensors/4")
     }
 
@@ -974,6 +975,75 @@ test "a corrected stage keeps its place in the list, and survives a crash" with 
   })
 }
 
+test "a stage is planned for its corrected beams, and leaves another's timetable alone till then"
+    with scenarios {
+  with_server(() => {
+    Drafts { team, first, second } = new_drafts()
+    timetable = team.gateway.get("/timetable").body
+    expect team.correct(second, `{"critical_beams":["leg"]}`)
+      == stage_json(second, "second", ["leg"], 25)
+    expect team.gateway.get("/timetable").body == timetable and team.status(first) == "ready"
+
+    planned = team.captain.post("{second}/timetable", `{}`)
+    expect planned.int_at("sensors.0.sampling_hz") == 40
+    expect planned.int_at("sensors.1.sampling_hz") == 160
+  })
+}
+
+test "a stage's readiness goes by its corrected beams" with scenarios {
+  with_server(() => {
+    Drafts { team, first, second } = new_drafts()
+    expect team.captain.post("{first}/load", "").status() == 204
+    expect team.correct(second, `{"critical_beams":["brace","leg","brace"]}`)
+      == stage_json(second, "second", ["brace", "leg", "brace"], 25)
+    with_brace = team.readiness(second)
+    expect with_brace.text_at("status") == "needs_timetable"
+    expect with_brace.json_at("uncovered_beams") == `["brace"]`
+    expect with_brace.json_at("needs_unloading") == "true"
+
+    _ = team.correct(second, `{"critical_beams":["leg"]}`)
+    leg_only = team.readiness(second)
+    expect leg_only.json_at("uncovered_beams") == "[]"
+    expect leg_only.json_at("needs_unloading") == "false"
+  })
+}
+
+test "new beams for the timetable's own stage take a new timetable, which has to be confirmed"
+    with scenarios {
+  with_server(() => {
+    Drafts { team, first, .. } = new_drafts()
+    _ = team.correct(first, `{"critical_beams":["leg"]}`)
+    replaced = team.gateway.get("/timetable")
+    expect replaced.text_at("stage") == id_in(first) and readings_in(replaced) == [40, 160]
+    expect team.status(first) == "not_ready"
+    expect team.readiness(first).json_at("on_old_timetable") == "[1,2]"
+    expect is_conflict(team.captain.post("{first}/load", ""), "not_ready")
+
+    team.confirm(replaced.text_at("id"))
+    expect team.status(first) == "ready"
+  })
+}
+
+test "a correction that repeats the stage's beams keeps its timetable" with scenarios {
+  with_server(() => {
+    Drafts { team, first, .. } = new_drafts()
+    timetable = team.gateway.get("/timetable").body
+    expect team.correct(first, `{"name":"midspan","critical_beams":["deck"],"weight_kg":50}`)
+      == stage_json(first, "midspan", ["deck"], 50)
+    expect team.gateway.get("/timetable").body == timetable and team.status(first) == "ready"
+  })
+}
+
+test "correcting beams doesn't make a team's first timetable" with scenarios {
+  with_server(() => {
+    team = new_team("ann", ["deck"])
+    stage = team.add_stage(["dekc"])
+    _ = team.correct(stage, `{"critical_beams":["deck"]}`)
+    expect team.gateway.get("/timetable").status() == 404
+    expect team.readiness(stage).json_at("uncovered_beams") == `["deck"]`
+  })
+}
+
 test "a correction that's empty or bad changes nothing" with scenarios {
   with_server(() => {
     Drafts { team, second, .. } = new_drafts()
@@ -984,6 +1054,10 @@ test "a correction that's empty or bad changes nothing" with scenarios {
       `{"name":""}`,
       json.object().put("name", "é".repeat(201)).finish(),
       `{"name":null}`,
+      `{"critical_beams":[]}`,
+      `{"critical_beams":["Deck"]}`,
+      json.object().put("critical_beams", List.filled_by(256, i => "beam-{i}")).finish(),
+      `{"critical_beams":null}`,
       `{"weight_kg":-1}`,
       `{"weight_kg":2.5}`,
       `{"weight_kg":null}`,
@@ -1023,11 +1097,11 @@ test "a stage that has been loaded accepts only a correction that changes nothin
     paths: List<Text> = ["/stages", "/bridge", "/timetable", "{first}/record"]
     before = paths.map(path => team.captain.get(path).body)
 
-    for correction in [`{"name":"midspan"}`, `{"weight_kg":50}`] {
+    for correction in [`{"name":"midspan"}`, `{"weight_kg":50}`, `{"critical_beams":["leg"]}`] {
       expect is_conflict(team.captain.patch(first, correction), "already_loaded")
     }
 
-    for correction in [`{}`, `{"name":"first","weight_kg":500}`] {
+    for correction in [`{}`, `{"name":"first","critical_beams":["deck"],"weight_kg":500}`] {
       expect team.correct(first, correction) == team.listed(0)
     }
 

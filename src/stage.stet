@@ -25,13 +25,14 @@ pub fn Stage.load_rank(self) -> (Text, Moment) {
 }
 
 // New values for some of a stage's fields. One that's left out stays as it was.
-pub data Correction { name: StageName?, weight_kg: WeightKg? }
+pub data Correction { name: StageName?, critical_beams: CriticalBeams?, weight_kg: WeightKg? }
 pub Correction is Json { null_is_none = false }
 
 pub fn Stage.corrected(self, correction: Correction) -> Stage {
   Stage {
     ..self,
     name: correction.name else @name,
+    critical_beams: correction.critical_beams else @critical_beams,
     weight_kg: correction.weight_kg else @weight_kg,
   }
 }

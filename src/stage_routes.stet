@@ -4,14 +4,18 @@ import json { Json }
 import server/http { Created, Reply, Request, Response, SignedIn }
 import server/verbs { Verbs }
 import ./access { Viewer }
+import ./bridge { Stamp }
 import ./stage { Correction, CriticalBeams, Stage, StageName, WeightKg }
-import ./state { database, State }
+import ./state { database, stamp, State }
+import ./timetable { Brief }
 
 pub fn add_routes(edit router: http.Router<Text>) {
   router.read("GET /stages", list)
   router.write("POST /stages", create)
-  router.write("PATCH /stages/:id", correct)
   router.write("DELETE /stages/:id", delete)
+
+  // This can make a timetable, which for the longest line of relays nears the usual CPU limit.
+  router.with(http.Options { cpu: 1s }, group => group.write("PATCH /stages/:id", correct))
 }
 
 data StageView {
@@ -68,19 +72,44 @@ fn create(caller: SignedIn<Text>, request: Request, new: NewStage) -> Response {
 
 fn correct(caller: SignedIn<Text>, request: Request, id: Str, correction: Correction) -> Response {
   database.write(request, caller, (state, tx) => {
-    corrected = save_correction(edit state, access.writer_for(tx), id, correction)
+    corrected = save_correction(edit state, access.writer_for(tx), id, correction, stamp(edit tx))
     http.json_of(200, view_of(id, corrected))
   })
 }
 
-fn save_correction(edit state: State, viewer: Viewer, id: Str, correction: Correction) -> Stage {
+fn save_correction(
+  edit state: State,
+  viewer: Viewer,
+  id: Str,
+  correction: Correction,
+  at: Stamp,
+) -> Stage {
   stage = access.stage(state, viewer, id)
   corrected = stage.corrected(correction)
   if corrected == stage { return stage }  // Even a loaded stage accepts this.
 
   _ = access.never_loaded_stage(state, viewer, id)
   access.save_stage(edit state, viewer, id, corrected)
+  if corrected.critical_beams != stage.critical_beams {
+    replan_if_current(edit state, viewer, id, corrected.critical_beams, at)
+  }
+
   corrected
+}
+
+// If the timetable is this stage's, replaces it with one for these beams, in the same frame.
+fn replan_if_current(
+  edit state: State,
+  viewer: Viewer,
+  id: Str,
+  critical_beams: CriticalBeams,
+  at: Stamp,
+) {
+  var bridge = access.bridge(state, viewer)
+  brief = bridge.timetable?.brief else return
+  if brief.stage != id { return }
+  bridge.plan(Brief { ..brief, critical_beams }, at)
+  access.save_bridge(edit state, viewer, bridge)
 }
 
 fn delete(caller: SignedIn<Text>, request: Request, id: Str) -> Response {
