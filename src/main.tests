@@ -921,7 +921,6 @@ fn new_drafts() -> Drafts {
     `{"name":"second","critical_beams":["deck"],"weight_kg":25}`,
   ].map(draft => "/stages/{team.captain.post("/stages", draft).text_at("id")}")
   team.confirm(team.plan(paths[0]))
-  expect team.status(paths[0]) == "ready"
   Drafts { team, first: paths[0], second: paths[1] }
 }
 
@@ -954,6 +953,7 @@ test "a stage whose weight is corrected stays ready, and is loaded with the new 
   with_server(() => {
     Drafts { team, first, .. } = new_drafts()
     timetable = team.gateway.get("/timetable").body
+    expect team.status(first) == "ready"
     expect team.correct(first, `{"weight_kg":50}`) == stage_json(first, "first", ["deck"], 50)
     expect team.gateway.get("/timetable").body == timetable and team.status(first) == "ready"
 
@@ -1106,6 +1106,48 @@ test "a stage that has been loaded accepts only a correction that changes nothin
     }
 
     expect paths.map(path => team.captain.get(path).body) == before
+  })
+}
+
+test "corrections that race with each other and a load are each applied whole, or refused"
+    with scenarios {
+  with_server(() => {
+    Drafts { team, first, .. } = new_drafts()
+    statuses = simulate(only: [], () => tasks.map_index(4, i => match i {
+      0 => team.captain.patch(first, `{"name":"midspan"}`).status()
+      1 => team.captain.patch(first, `{"weight_kg":50}`).status()
+      2 => team.captain.post("{first}/load", "").status()
+      else => team.captain.patch(first, `{"critical_beams":["leg"]}`).status()
+    }))
+
+    [naming, weighing, loading, replanning] = statuses else panic("four requests were sent")
+    listed = team.captain.get("/stages")
+    weight_kg = listed.int_at("stages.0.weight_kg")
+    expect (naming, listed.text_at("stages.0.name")) is (200, "midspan") | (409, "first")
+    expect (weighing, weight_kg) is (200, 50) | (409, 500)
+    if loading == 204 {
+      expect replanning == 409 and listed.json_at("stages.0.critical_beams") == `["deck"]`
+      expect team.record(first).int_at("total_kg") == weight_kg
+    } else {
+      expect statuses == [200, 200, 409, 200] and team.status(first) == "not_ready"
+      expect listed.json_at("stages.0.critical_beams") == `["leg"]`
+    }
+  })
+}
+
+// This doesn't ask for readiness. `simulate` repeats each read to see that a refused write changed
+// nothing, and would blame the write when the sensors fell silent.
+test "whatever fails, a stage's beams and its timetable are corrected together" with scenarios {
+  with_server(() => {
+    Drafts { team, first, .. } = new_drafts()
+    timetable = team.gateway.get("/timetable").body
+    reply = simulate(() => team.captain.patch(first, `{"critical_beams":["leg"],"weight_kg":50}`))
+    if team.listed(0) == stage_json(first, "first", ["deck"], 500) {
+      expect reply.end is not :status(200) and team.gateway.get("/timetable").body == timetable
+    } else {
+      expect team.listed(0) == stage_json(first, "first", ["leg"], 50)
+      expect readings_in(team.gateway.get("/timetable")) == [40, 160]
+    }
   })
 }
 
