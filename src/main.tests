@@ -11,6 +11,7 @@ import server/two_worlds
 import ./radio { Address }
 import ./samples { healthy, running }
 import ./sensor { CheckIn, SensorId }
+import ./stage { WeightKg }
 
 fn with_server(scenario: fn()) { scenarios.run(main, scenario) }
 
@@ -1246,6 +1247,8 @@ type Step =
   | count(Radio, Traffic)
   | zero(Radio)
   | plan(Weight)
+  | correct_kg(Weight, WeightKg)
+  | correct_beams(Weight, Part)
   | check_in
   | empty_batch
   | load(Weight)
@@ -1286,9 +1289,17 @@ data Lab {
   restarts: Map<Address, u32> = Map(),
   hears: Set<(Address, Address)> = Set(),
   ever_heard: Set<(Address, Address)> = Set(),
+  corrected_kg: Map<Weight, Int> = Map(),
+  corrected_beams: Map<Weight, List<Text>> = Map(),
   on_bridge: List<Weight> = [],
   records: Map<Weight, Text> = Map(),  // as each was first shown
   last_batch_at: Moment? = none,
+}
+
+fn Lab.kg(self, weight: Weight) -> Int { @corrected_kg.get(weight) else weight.kg }
+
+fn Lab.critical_beams(self, weight: Weight) -> List<Text> {
+  @corrected_beams.get(weight) else weight.critical_beams()
 }
 
 fn Lab.served(self) -> Served? {
@@ -1338,11 +1349,11 @@ fn Lab.expect_sensors(self, shown: Reply) {
     Noted { beam, zeroed_under, .. } = @sensors[id]
     expect shown.int_at("sensors.{i}.id") == id and shown.text_at("sensors.{i}.beam") == beam
     expect shown.json_at("sensors.{i}.zeroed_under_kg")
-      == if zeroed_under.is_empty() { "null" } else { "{zeroed_under.sum(weight => weight.kg)}" }
+      == if zeroed_under.is_empty() { "null" } else { "{zeroed_under.sum(weight => @kg(weight))}" }
   }
 }
 
-fn Lab.total_kg(self) -> Int { @on_bridge.sum(weight => weight.kg) }
+fn Lab.total_kg(self) -> Int { @on_bridge.sum(weight => @kg(weight)) }
 
 fn Lab.note_load(edit self, weight: Weight) {
   @on_bridge.push(weight)
@@ -1350,6 +1361,23 @@ fn Lab.note_load(edit self, weight: Weight) {
   expect record.int_at("total_kg") == @total_kg() and @served()?.id == record.text_at("timetable")
   @expect_sensors(record)
   @records[weight] = record.body
+}
+
+// Sends a correction that would give the stage these values.
+fn Lab.correct(edit self, weight: Weight, correction: Str, kg: Int, beams: List<Text>) {
+  (path, before) = (@stages[Int(weight)], @served())
+  has_new_beams = beams != @critical_beams(weight)
+  is_refused = @records.has(weight) and (has_new_beams or kg != @kg(weight))
+  expect @team.captain.patch(path, correction).status() == if is_refused { 409 } else { 200 }
+  if not is_refused and has_new_beams and before?.stage == id_in(path) {
+    expect @served()?.stage == id_in(path) and @served()?.id != before?.id
+  } else {
+    expect @served() == before
+  }
+
+  if is_refused { return }
+  @corrected_kg[weight] = kg
+  @corrected_beams[weight] = beams
 }
 
 fn Lab.take_step(edit self, step: Step) {
@@ -1395,6 +1423,14 @@ fn Lab.take_step(edit self, step: Step) {
     :plan(weight) => {
       path = "{@stages[Int(weight)]}/timetable"
       expect captain.post(path, `{"slot_count":16}`).status() == 201
+    }
+    :correct_kg(weight, kg) => {
+      correction = json.object().put("weight_kg", kg).finish()
+      @correct(weight, correction, kg, @critical_beams(weight))
+    }
+    :correct_beams(weight, part) => {
+      beams: List<Text> = [part.name]
+      @correct(weight, json.object().put("critical_beams", beams).finish(), @kg(weight), beams)
     }
     :check_in => {
       runs = @served()?.id
@@ -1453,7 +1489,7 @@ fn Lab.status(self, weight: Weight) -> Text {
     .filter(given => @sensors[given.id].traffic is not :idle)
     .filter(given => @is_getting_through(given.route, served.id))
     .map(given => @sensors[given.id].beam)
-  if weight.critical_beams().all(beam => covered.has(beam)) { "ready" } else { "not_ready" }
+  if @critical_beams(weight).all(beam => covered.has(beam)) { "ready" } else { "not_ready" }
 }
 
 fn Lab.hears_gateway(self) -> Bool { @last_batch_at is some(at) and Clock.now() - at < 30s }
@@ -1477,7 +1513,7 @@ fn Lab.expect_stage(self, weight: Weight) {
   with_true_zeros =
     @sensors.values().filter(noted => noted.has_true_zero()).map(noted => noted.beam)
   can_go_on =
-    @on_bridge.is_empty() or weight.critical_beams().all(beam => with_true_zeros.has(beam))
+    @on_bridge.is_empty() or @critical_beams(weight).all(beam => with_true_zeros.has(beam))
   expect report.json_at("needs_unloading") == "{not can_go_on}"
 
   record = @team.record(@stages[Int(weight)])

@@ -72,6 +72,10 @@ fn expect_status(captain: web.Client, stage: Str, expected: Str) {
   if status != expected { panic("the stage is {status}, and should be {expected}") }
 }
 
+fn correct(captain: web.Client, stage: Str, correction: Str) {
+  _ = captain.request("/stages/{stage}", web.Request { method: "PATCH", body: :json(correction) })
+}
+
 fn main() {
   url = settings.url("URL") else panic("URL isn't set")
   var server = start()
@@ -103,10 +107,16 @@ fn main() {
       .put("weight_kg", 10_000)
       .finish()
     stage = captain.post_json<Saved>("/stages", draft).id
-    timetable = timed(
+    planned = timed(
       "planning",
       () => captain.post_json<Saved>("/stages/{stage}/timetable", `{"slot_count":1000}`),
     )
+
+    // Each correction of the beams takes a new timetable, and the second restores the draft.
+    correct(captain, stage, `{"critical_beams":["misspelled"],"weight_kg":1}`)
+    timed("correcting", () => correct(captain, stage, draft))
+    timetable = gateway.get_json<Saved>("/timetable")
+    if timetable == planned { panic("the timetable wasn't replaced") }
 
     _ = exec.stop(server, :kill, 0s)
     server = timed("restart", () => start())
