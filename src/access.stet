@@ -48,6 +48,10 @@ pub fn read_stage(viewer: Viewer, stored: Private<Stage>) -> Stage? {
   stored.read(viewer.reader)
 }
 
+pub spec fn stored_stage(state: State, viewer: Viewer, id: Str) -> Stage? {
+  state.stages.row((viewer.team(), id))?.read(viewer.reader)
+}
+
 // Another team's stage gets 404, as if it didn't exist.
 pub fn stage(state: State, viewer: Viewer, id: Str) -> Stage {
   error.found(read_stage(viewer, error.found(state.stages.get((viewer.team(), id)))))

@@ -29,6 +29,13 @@ pub data Correction { name: StageName?, critical_beams: CriticalBeams?, weight_k
 pub Correction is Json { null_is_none = false }
 
 pub fn Stage.corrected(self, correction: Correction) -> Stage {
+  // Each field that's named takes its new value, and no other changes.
+  claim result.name == (correction.name else @name)
+  claim result.critical_beams == (correction.critical_beams else @critical_beams)
+  claim result.weight_kg == (correction.weight_kg else @weight_kg)
+  claim self
+    == Stage { ..result, name: @name, critical_beams: @critical_beams, weight_kg: @weight_kg }
+
   Stage {
     ..self,
     name: correction.name else @name,

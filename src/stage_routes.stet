@@ -84,6 +84,37 @@ fn save_correction(
   correction: Correction,
   at: Stamp,
 ) -> Stage {
+  spec found = access.stored_stage(old state, viewer, id)
+  claim succeeds
+    == (found is some(was) and (was.loaded_at is none or was.corrected(correction) == was))
+  claim if fails { identical(state, old state) }
+  claim if succeeds {
+    found?.corrected(correction) == result and access.stored_stage(state, viewer, id) == result
+  }
+
+  claim state.stages.differs_only_at((old state).stages, (viewer.team(), id))
+
+  // No zero, check-in or known interference is lost.
+  claim identical(state.bridges, (old state).bridges)
+    or (identical(access.bridge(state, viewer).sensors, access.bridge(old state, viewer).sensors)
+      and identical(access.bridge(state, viewer).survey, access.bridge(old state, viewer).survey))
+
+  // A name or a weight never makes the sensors confirm again.
+  claim if correction.critical_beams is none { identical(state.bridges, (old state).bridges) }
+
+  // Nor does anything else but new beams for the timetable's own stage.
+  claim if succeeds {
+    if found?.critical_beams != result.critical_beams
+        and access.bridge(old state, viewer).timetable?.brief is some(brief)
+        and brief.stage == id {
+      access.bridge(state, viewer).timetable is some(replaced)
+        and replaced.id == at.new_id
+        and replaced.brief == Brief { ..brief, critical_beams: result.critical_beams }
+    } else {
+      identical(state.bridges, (old state).bridges)
+    }
+  }
+
   stage = access.stage(state, viewer, id)
   corrected = stage.corrected(correction)
   if corrected == stage { return stage }  // Even a loaded stage accepts this.
