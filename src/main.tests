@@ -1110,6 +1110,24 @@ test "a stage that has been loaded accepts only a correction that changes nothin
   })
 }
 
+test "a weight's correction that races with its load is accepted just if the load has it"
+    with scenarios {
+  with_server(() => {
+    Drafts { team, first, .. } = new_drafts()
+    statuses = simulate(only: [], () => tasks.map_index(2, i => {
+      if i == 0 {
+        return team.captain.patch(first, `{"weight_kg":50}`).status()
+      }
+
+      team.captain.post("{first}/load", "").status()
+    }))
+
+    total_kg = team.record(first).int_at("total_kg")
+    expect (statuses[0], statuses[1], total_kg) is (200, 204, 50) | (409, 204, 500)
+    team.expect_weights(total_kg, [first])
+  })
+}
+
 test "corrections that race with each other and a load are each applied whole, or refused"
     with scenarios {
   with_server(() => {
