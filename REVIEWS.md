@@ -46,3 +46,39 @@ All but the clock's cases ran against the built server.
 - Repeats with an idempotency key, also after a kill, and loads, corrections and unloadings that race.
 - Odd JSON, numbers, names and paths, the edge of 30 seconds, and paging while stages are deleted. A `from` that isn't a `next`, such as a stage's id, gives the first page with no warning.
 - A journal that's cut short and a second server on the same data, which both refuse to start, and data behind a link. With writes to the disk failing, an unloading was 507 and the weight stayed on. It was 204 once they worked.
+
+## 2027-01-08, at b56e196
+A second review of the same code, which looked where the first didn't. One more bug, seen only with little memory. The first review's bugs and questions still stand, and the numbers here follow on from them. The cases have the same defaults.
+
+### Bug 3: a deleted team's data can stay, and keep every other team from loading
+**Input.** Start the server with `STET_MEMORY=256M`, as for a small machine.
+1. Team A has a stage that's `ready`.
+2. Team B adds stages, each with 255 beams of 64 characters, until it gets 507 `memory`. That takes about 7,800 of the 10,000 that it may have.
+3. B sends `DELETE /me`, which is 204.
+4. A minute later, A checks in and loads its stage.
+
+**The right answer** is 204. README.md says that `DELETE /me` deletes the team and its data, and without B's the store is nearly empty.
+
+**The program** said `ready`, and then gave 507 `memory` for the load, and for a new stage. All of B's stages were still stored, and the log kept saying that `members.clean_up_removed is stuck`, because "it ran out of memory". Two restarts changed nothing, and B can no longer log in to delete its stages one by one. Starting the server with more memory cleared it.
+
+This happened in all three runs. The data was deleted when B stopped at 7,000 stages, when teams of 1,000 stages filled the store, and from full stores of 512M, 1G and 2G.
+
+### For the owner to decide
+README.md, NOTES.md or the server library allows each of these. I tried each, and each could hurt. The worst is first.
+
+7. **Should the report say to plan again while the gateway is silent?** The links are gateway–1 and 1–2, sensor 2 is on the critical beam, and the stage is `ready`. After 31 seconds with no batch, `needs_new_timetable` is [2], though no route has changed. Waiting for the gateway makes such a stage `ready` again. Doing as the report says is 201, and replaces the good timetable with an empty one, so nothing is sampled when the gateway returns.
+8. **Should messages that were lost while the gateway was down count against a sensor?** After 31 seconds with no batch, sensors 1 and 2 each report 95 of 100 missed. Both are in `needs_replacement` until their next report, though rule 7 says that none is listed "for the gateway's silence". I don't call it a bug, since the ticket for that rule excuses them only while `gateway_silent` is true.
+9. **Should one stray zero cost a beam its true zero?** With 50 kg on, zeroing the only `deck` sensor, which has no problem, is 204 with no warning. The next stage goes from `ready` to `needs_unloading`. Mending a misspelled beam on a sensor, from `legg` to `leg`, counts as a move, and also takes an unloading.
+10. **Should the captain be able to clear old interference?** Thirty sensors in a line give the far, critical one 54 Hz. After one batch in which they all hear each other, as on a workbench, it gets 6 Hz, even when they're back in line and the stage is planned again. The only cure is to delete the sensors and mount them again.
+11. **Should replacing a sensor forget what its neighbors last reported?** The links are gateway–1–2 and gateway–3–4, sensor 3 also hears 1, and 2 and 4 are critical. Delete 1, mount it again, check in 1 and 2, and plan. Sensor 1 then talks over 4→3 in 87 slots, though 3's latest report says that it hears 1. The timetable is replaced at 3's next report.
+12. **Should the gateway be able to use up the captain's idempotency keys?** After 100,000 batches with a key each, the next is 429, with a `retry-after` of nearly a day. So is the captain's unloading, if it has a key. A check-in without one still works. With 255 sensors that each have a batch of their own every 10 seconds, that would take 65 minutes.
+
+### What I tried
+All but the last line ran against the built server.
+- Full stores of 256M to 2G, and deleting teams from them. Check-ins, readiness and unloading still worked there, even for 255 sensors and 1,000 slots.
+- Data from the build at a4993fa, the oldest recorded layout, with up to 255 sensors. Timetables, zeros and the order of loads survived the upgrade, a correction, a new load and a kill.
+- 800 full batches on each of two of the largest bridges, with kills. The data stayed under 6 MB, and a restart under a second.
+- About 140 more large plans, of ladders, brooms, uneven lines, scattered sensors and thousands of one-way neighbors, and check-ins that force a new one. The slowest took 610 ms, and none was refused. Naming one beam 255 times, on a line of 255, made a load take up to 670 ms in place of 6.
+- A repeated plan whose answer is over 1 MB, which is 409 `already_done`. The smallest and longest frames, and a relay that restarts.
+- Logging out, names that differ in case or spaces, revoking another team's key, and check-ins that race with deleting the team.
+- In scenario tests, starting with a `HOST` that other machines can reach, and unloading after 400 days and a power failure.
