@@ -407,6 +407,81 @@ test "a sensor on the old timetable holds up the load until it switches, stops o
   })
 }
 
+// Sensor 1, on the deck, runs the stage's timetable, and sensor 2 is stuck on an `earlier` one.
+data Stuck { team: Team, stage: Text, earlier: Text }
+
+fn new_stuck() -> Stuck {
+  team = new_team("ann", ["deck", "leg"])
+  team.switch_on([healthy(1, [0]), healthy(2, [0])])
+  earlier = team.plan(team.add_stage(["leg"]))
+  team.confirm(earlier)
+  stage = team.add_stage(["deck"])
+  _ = team.check_in([running(team.plan(stage), 1, [0]), running(earlier, 2, [0])])
+  Stuck { team, stage, earlier }
+}
+
+fn Team.timetable(self) -> Text { @gateway.get("/timetable").text_at("id") }
+
+fn Team.expect_held_up(self, stage: Str, on_old_timetable: Str) {
+  report = @readiness(stage)
+  expect report.text_at("status") == "not_ready"
+  expect report.json_at("on_old_timetable") == on_old_timetable
+  expect report.json_at("needs_replacement") == "[]"
+  expect is_conflict(@captain.post("{stage}/load", ""), "not_ready")
+}
+
+test "a stuck sensor that's moved holds up the load until it switches, stops or falls silent"
+    with scenarios {
+  with_server(() => {
+    Stuck { team, stage, .. } = new_stuck()
+    _ = team.captain.put("/sensors/2", `{"beam":"brace"}`)
+    current = team.timetable()
+    _ = team.check_in([running(current, 1, [0])])
+    if each(false, true) {
+      kill()
+      start([])
+    }
+
+    team.expect_held_up(stage, "[2]")
+    expect team.readiness(stage).json_at("sensors.0.problems")
+      == `["silent","not_zeroed","no_route"]`
+
+    (pause, from_stuck, to_replace): (Duration, List<CheckIn>, Str) =
+      each((0s, [running(current, 2, [0])], "[]"), (0s, [healthy(2, [0])], "[]"), (31s, [], "[2]"))
+    wait(pause)
+    _ = team.check_in([running(current, 1, [0])] + from_stuck)
+    expect team.status(stage) == "ready"
+    expect team.readiness(stage).json_at("needs_replacement") == to_replace
+  })
+}
+
+test "a stuck radio holds up the load though it's deleted, or was never mounted" with scenarios {
+  with_server(() => {
+    Stuck { team, stage, earlier } = new_stuck()
+    _ = team.captain.delete("/sensors/2")
+    switched = running(team.timetable(), 1, [0])
+    _ = team.check_in([switched])
+    team.expect_held_up(stage, "[2]")
+    for _ in 0..4 {
+      wait(10s)
+      expect team.check_in([switched, running(earlier, 2, [0])]).json_at("unknown_sensors") == "[2]"
+      expect team.captain.get("/sensors").int_at("sensors.size") == 1
+      team.expect_held_up(stage, "[2]")
+    }
+
+    _ = team.check_in([switched, healthy(2, [0])])
+    expect team.status(stage) == "ready"
+    _ = team.check_in([switched, running(earlier, 9, [0])])
+    team.expect_held_up(stage, "[9]")
+
+    kill()
+    start([])
+    team.expect_held_up(stage, "[9]")
+    _ = team.captain.put("/sensors/9", `{"beam":"leg"}`)
+    team.expect_held_up(stage, "[9]")
+  })
+}
+
 test "a sensor that has sent nothing doesn't cover its beam, but can relay" with scenarios {
   with_server(() => {
     team = new_team("ann", ["leg", "deck"])
