@@ -1,7 +1,7 @@
 // One team's bridge: its sensors, what they hear, and the timetable that they should be running.
 import server/store
 import ./radio { Address, gateway, Survey }
-import ./sensor { Beam, CheckIn, Contact, is_recent, Sensor, SensorId }
+import ./sensor { Beam, CheckIn, Contact, is_recent, Sensor, SensorId, Sighting }
 import ./timetable { Brief, Timetable }
 
 pub type Bridge {
@@ -42,6 +42,11 @@ pub type Bridge {
   // So is the gateway.
   claim every method except [check_in] { @last_batch_at == old @last_batch_at }
 
+  // Moving or deleting a sensor doesn't switch it off, so its latest report still stands.
+  claim every method except [check_in] {
+    every id: SensorId { @last_seen(id) == (old self).last_seen(id) }
+  }
+
   // A change either makes a good timetable, or keeps the old one and leaves its sensors in place.
   claim every method {
     if @timetable is some(current) {
@@ -72,6 +77,12 @@ spec fn is_kept_or_renamed(before: Timetable?, after: Timetable?, stamp: Stamp) 
 
 pub fn Bridge.has_sensor(self, address: Address) -> Bool {
   address != gateway and @sensors.has(address)
+}
+
+// The latest report from an address, whether or not a sensor is mounted there.
+pub fn Bridge.last_seen(self, id: SensorId) -> Sighting? {
+  contact = try @sensors.get(id)?.latest
+  Sighting { at: contact.at, timetable: contact.report.timetable }
 }
 
 // The stage that the timetable was made for.

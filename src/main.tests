@@ -1388,6 +1388,7 @@ data Lab {
   on_bridge: List<Weight> = [],
   records: Map<Weight, Text> = Map(),  // as each was first shown
   last_batch_at: Moment? = none,
+  last_reports: Map<Address, (Moment, Text?)> = Map(),  // from every radio, mounted or not
 }
 
 fn Lab.kg(self, weight: Weight) -> Int { @corrected_kg.get(weight) else weight.kg }
@@ -1432,6 +1433,7 @@ fn Lab.report(
   }
 
   @send_batch([report])
+  @last_reports[id] = (Clock.now(), runs)
   noted = @sensors.get(id) else return
   @sensors[id] = Noted { ..noted, heard_at: Clock.now(), runs, traffic }
   @note_neighbors(id, hears)
@@ -1563,11 +1565,15 @@ fn Lab.is_getting_through(self, route: [Address], timetable: Str) -> Bool {
   }
 }
 
+fn Lab.has_just_reported(self, id: Address) -> Bool {
+  @last_reports.get(id) is some((at, _)) and Clock.now() - at < 30s
+}
+
 fn Lab.out_of_step(self) -> List<Address> {
   current = @served()?.id
-  @sensors.keys().sorted().filter(id => {
-    noted = @sensors[id]
-    noted.is_responding() and noted.runs is not none and noted.runs != current
+  @last_reports.keys().sorted().filter(id => {
+    (_, runs) = @last_reports[id]
+    @has_just_reported(id) and runs is not none and runs != current
   })
 }
 
@@ -1590,7 +1596,7 @@ fn Lab.hears_gateway(self) -> Bool { @last_batch_at is some(at) and Clock.now() 
 
 fn Lab.is_to_blame(self, id: Address) -> Bool {
   noted = @sensors[id]
-  if @hears_gateway() and not noted.is_responding() { return true }
+  if @hears_gateway() and not @has_just_reported(id) { return true }
   if noted.traffic.missed == 0 { return false }
 
   served = @served() else return true

@@ -105,6 +105,43 @@ test "a sensor on another timetable holds up the stage, with or without a route"
   expect is_covered(bridge, "deck", noon) and not may_load(bridge)
 }
 
+type Naming = current | stale | nothing
+type Event = report(Naming) | move(Beam) | delete | pause
+
+test "whatever the captain does with a sensor, its latest report stands for 30 seconds" (
+  events: List<Event>,
+) {
+  var bridge = ready_bridge(), now = noon, reported_at = noon, named: Text? = none
+  for i, event in events {
+    stamp = Stamp { now, new_id: "t{i + 2}" }
+    match event {
+      :report(naming) => {
+        reported_at = now
+        named = match naming {
+          :current => bridge.timetable?.id
+          :stale => "t0"
+          :nothing => none
+        }
+
+        bridge.check_in([1, 3], [CheckIn { ..healthy(4, [3]), timetable: named }], stamp)
+      }
+      :move(beam) => bridge.mount(4, beam, stamp)
+      :delete => bridge.unmount(4, stamp)
+      :pause => {
+        now += 15s
+        bridge.check_in([1, 3], [], Stamp { ..stamp, now })
+      }
+    }
+
+    has_just_reported = now - reported_at < 30s
+    expect on_old_timetable(bridge, now).has(4)
+      == (has_just_reported and named is not none and named != bridge.timetable?.id)
+    if bridge.sensors.has(4) {
+      expect needs(bridge, 4, :replace, now) == not has_just_reported
+    }
+  }
+}
+
 test "a sensor that's left out of the timetable says why" {
   var bridge = ready_bridge()
   bridge.plan(Brief { ..deck_brief, slot_count: 1 }, at_noon("t1"))

@@ -30,6 +30,9 @@ pub data CheckIn is json.Json {
 // A check-in, and when it reached the service.
 pub data Contact { at: Moment, report: CheckIn }
 
+// When a radio reported, and the timetable that it named.
+pub data Sighting { at: Moment, timetable: TimetableId? }
+
 pub data Sensor {
   beam: Beam,
   latest: Contact? = none,
