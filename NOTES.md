@@ -6,7 +6,7 @@
 ## What must always hold
 1. Transmissions that are known to interfere never share a time slot, even if we learn of it after the timetable was made.
 2. Every relay has enough slots to forward what it receives, as well as its own readings.
-3. A stage is ready only when each critical beam has a zeroed, responding sensor on the current timetable whose latest report shows that a message arrived, and no responding sensor runs another timetable. A sensor covers its beam only if its latest zero was taken on a bare bridge.
+3. A stage is ready only when each critical beam has a zeroed, responding sensor on the current timetable whose latest report shows that a message arrived, and no radio's latest report, from the last 30 seconds, names another timetable, whether or not that radio is mounted. A sensor covers its beam only if its latest zero was taken on a bare bridge.
 4. A weight is recorded as loaded only while its stage is ready, with the time that it went on, and a load's record never changes. The only change to a loaded stage is one unloading, dated when it's recorded.
 5. Critical beams get the most readings. In a new timetable, each routed sensor on one gets at least four times those of any whole beam that isn't critical.
 6. No team sees or changes another team's test, and a gateway can't act as the captain.
@@ -28,10 +28,10 @@
 - Missed messages don't put a sensor on the list to replace while the timetable gives it no route, its route is broken, or one of its relays isn't running the timetable or has itself missed over 20%. Before the first timetable, they do.
 - Counts from a route that has since been mended stand until the sensor's next report.
 - The captain zeroes a sensor, and that lasts from stage to stage. A zero is true or under load by the loads and unloadings that were recorded before it, so record an unloading before zeroing.
-- A sensor that's moved loses its last check-in. So the timetable that replaces the old one leaves it out, along with any sensor that only it could relay for, and it isn't in `on_old_timetable` until it checks in again.
-- Before the first timetable, any that a responding sensor names puts it in `on_old_timetable`.
+- A sensor that's moved loses its last check-in. So the timetable that replaces the old one leaves it out, along with any sensor that only it could relay for.
+- Before the first timetable, any that a radio names puts it in `on_old_timetable`.
 - To replace a sensor with one at the same address, delete it and mount it again, since the new one's `boot` could match the old one's.
-- A report from a sensor that isn't mounted is ignored, whatever timetable it runs, and named in the reply. A batch with a bad report, or the same sensor twice, is refused whole.
+- A report from a sensor that isn't mounted is named in the reply. It counts only for `on_old_timetable`, and to excuse the silence of a sensor that's then mounted at its address. A batch with a bad report, or the same sensor twice, is refused whole.
 - A check-in is dated when it reaches the service, so a gateway mustn't send ones that it has held back.
 - Stages may be planned, loaded and unloaded in any order, and one that has been loaded or unloaded can still be planned. A stage can't be deleted once it has been loaded, or while the timetable is its own. A team has at most 10,000, counting those that are unloaded.
 - A correction that would change a loaded or unloaded stage gets 409 `already_loaded`. One that changes nothing, such as `{}` or the values that the stage has, is accepted for any stage.

@@ -9,6 +9,9 @@ pub type Bridge {
   pub readonly survey: Survey = Survey(),
   pub readonly timetable: Timetable? = none,
   pub readonly last_batch_at: Moment? = none,
+  // Reports that came from an unmounted radio, or before a sensor was moved or deleted. A mounted
+  // sensor's own check-in is always later.
+  strays: Map<SensorId, Sighting> = Map(),
 }
   // This is about all that's known now, and not just when the timetable was made.
   claim if @timetable is some(current) { current.frame.is_collision_free(@survey) }
@@ -79,11 +82,17 @@ pub fn Bridge.has_sensor(self, address: Address) -> Bool {
   address != gateway and @sensors.has(address)
 }
 
-// The latest report from an address, whether or not a sensor is mounted there.
-pub fn Bridge.last_seen(self, id: SensorId) -> Sighting? {
-  contact = try @sensors.get(id)?.latest
+fn sighting_of(
+  id: SensorId,
+  sensors: Map<SensorId, Sensor>,
+  strays: Map<SensorId, Sighting>,
+) -> Sighting? {
+  contact = sensors.get(id)?.latest else return strays.get(id)
   Sighting { at: contact.at, timetable: contact.report.timetable }
 }
+
+// The latest report from an address, whether or not a sensor is mounted there.
+pub fn Bridge.last_seen(self, id: SensorId) -> Sighting? { sighting_of(id, @sensors, @strays) }
 
 // The stage that the timetable was made for.
 pub fn Bridge.current_stage(self) -> Text? { @timetable?.brief.stage }
@@ -106,12 +115,18 @@ fn Bridge.replan_if_routed(edit self, id: SensorId, stamp: Stamp) {
   if @timetable is some(current) and current.routes.has(id) { @plan(current.brief, stamp) }
 }
 
+// Call this before a sensor loses its check-in.
+fn Bridge.keep_sighting(edit self, id: SensorId) {
+  if @last_seen(id) is some(sighting) { @strays[id] = sighting }
+}
+
 // Adds a sensor, or moves it to another beam, where it starts afresh.
 pub fn Bridge.mount(edit self, id: SensorId, beam: Beam, stamp: Stamp) {
   claim @sensors.get(id)?.beam == beam
   claim is_kept_or_renamed(old @timetable, @timetable, stamp)
 
   if @sensors.get(id)?.beam == beam { return }
+  @keep_sighting(id)
   @sensors[id] = Sensor { beam }
   @replan_if_routed(id, stamp)
 }
@@ -123,6 +138,7 @@ pub fn Bridge.unmount(edit self, id: SensorId, stamp: Stamp) {
     @survey.in_range(a, b) == ((old @survey).in_range(a, b) and a != id and b != id)
   }
 
+  @keep_sighting(id)
   _ = @sensors.swap_remove(id)
   @survey.forget(id)
   @replan_if_routed(id, stamp)
@@ -144,8 +160,15 @@ spec fn are_recorded(
   }
 }
 
-// Reports from sensors that aren't mounted are left out. If the others show a collision in the
-// timetable, it's replaced at once.
+// An address's last report in a batch, or the `earlier` one if the batch has none.
+spec fn seen_after(reports: [CheckIn], id: SensorId, now: Moment, earlier: Sighting?) -> Sighting? {
+  report = reports.last() else return earlier
+  if report.id == id { return Sighting { at: now, timetable: report.timetable } }
+  seen_after(reports[..reports.size - 1], id, now, earlier)
+}
+
+// A report from a sensor that isn't mounted is only a sighting. If the others show a collision in
+// the timetable, it's replaced at once.
 pub fn Bridge.check_in(edit self, gateway_hears: [Address], reports: [CheckIn], stamp: Stamp) {
   claim is_kept_or_renamed(old @timetable, @timetable, stamp)
   claim @last_batch_at == stamp.now
@@ -178,11 +201,21 @@ pub fn Bridge.check_in(edit self, gateway_hears: [Address], reports: [CheckIn], 
   claim every other: Address { @survey.hears(gateway, other) == gateway_hears.has(other) }
   claim are_recorded(reports, @sensors, @survey, stamp.now)
 
+  // Just the radios that report are seen, mounted or not.
+  claim every id: SensorId {
+    @last_seen(id) == seen_after(reports, id, stamp.now, (old self).last_seen(id))
+  }
+
   @last_batch_at = stamp.now
   @survey.record(gateway, gateway_hears)
   for at, report in reports {
     invariant every other: Address { @survey.hears(gateway, other) == gateway_hears.has(other) }
     invariant are_recorded(reports[..at], @sensors, @survey, stamp.now)
+    invariant every id: SensorId {
+      sighting_of(id, @sensors, @strays)
+        == seen_after(reports[..at], id, stamp.now, sighting_of(id, old @sensors, old @strays))
+    }
+
     invariant every id, sensor in @sensors {
       if sensor.is_zeroed {
         sensor.latest?.report.boot == (old @sensors).get(id)?.latest?.report.boot
@@ -192,7 +225,11 @@ pub fn Bridge.check_in(edit self, gateway_hears: [Address], reports: [CheckIn], 
       }
     }
 
-    edit sensor = @sensors.get(report.id) else continue
+    edit sensor = @sensors.get(report.id) else {
+      @strays[report.id] = Sighting { at: stamp.now, timetable: report.timetable }
+      continue
+    }
+
     sensor.check_in(report, stamp.now)
     @survey.record(report.id, report.hears)
   }

@@ -1,7 +1,7 @@
 // What's wrong with each sensor, and whether the next weight may go on.
 import ./bridge { Bridge }
 import ./radio { Address, gateway }
-import ./sensor { Beam, Contact, Sensor, SensorId }
+import ./sensor { Beam, Contact, is_recent, max_sensor_id, Sensor, SensorId, Sighting }
 
 pub type Remedy = zero | zero_when_bare | replace | replan | wait
 
@@ -80,11 +80,13 @@ fn is_cut_off(bridge: Bridge, id: SensorId, now: Moment) -> Bool {
 }
 
 // Whether something is wrong with the sensor itself. Silence shows that only if the gateway is
-// heard. Lost messages do only if its route would have carried them, or there are no routes yet.
+// heard and its address isn't. Lost messages do only if its route would have carried them, or there
+// are no routes yet.
 pub spec fn is_faulty(bridge: Bridge, id: SensorId, now: Moment) -> Bool {
-  is_gateway_heard = not bridge.is_gateway_silent(now)
-  Contact { at, report } = bridge.sensors.get(id)?.latest else return is_gateway_heard
-  (is_gateway_heard and not (now - 30s < at < now + 30s))
+  is_dead = not bridge.is_gateway_silent(now)
+    and not (bridge.last_seen(id)?.at is some(at) and now - 30s < at < now + 30s)
+  report = bridge.sensors.get(id)?.latest?.report else return is_dead
+  is_dead
     or report.battery_percent < 20
     or (is_lossy(bridge, id)
       and (bridge.timetable is none or has_working_route(bridge, id, now))
@@ -107,10 +109,15 @@ pub fn problems(bridge: Bridge, id: SensorId, now: Moment) -> List<Problem> {
   Problem.all.filter(problem => has_problem(bridge, id, bridge.sensors[id], problem, now))
 }
 
-// Whether the gateway or a relay could be the cause of a problem that the sensor shows.
+fn recent_sighting(bridge: Bridge, id: SensorId, now: Moment) -> Sighting? {
+  sighting = try bridge.last_seen(id)
+  if is_recent(sighting.at, now) { sighting } else { none }
+}
+
+// Whether the gateway, a move or a relay could be the cause of a problem that the sensor shows.
 fn is_excused(bridge: Bridge, id: SensorId, problem: Problem, now: Moment) -> Bool {
   match problem {
-    :silent => bridge.is_gateway_silent(now)
+    :silent => bridge.is_gateway_silent(now) or recent_sighting(bridge, id, now) is not none
     :missing_messages | :missed_every_message => bridge.timetable is some(current)
       and current.routes.get(id) is some(route)
       and not all_relays(bridge, route, relay => not relay.misses_too_many())
@@ -200,24 +207,24 @@ pub fn has_true_zero(bridge: Bridge, beam: Beam) -> Bool {
   bridge.sensors.any((_, sensor) => sensor.beam == beam and sensor.has_true_zero())
 }
 
-// Such a sensor could be speaking in any slot, whatever its beam and whether or not it has a route.
+// Such a sensor could be speaking in any slot, whether or not it's mounted or has a route.
 pub spec fn runs_another_timetable(bridge: Bridge, id: SensorId, now: Moment) -> Bool {
-  bridge.sensors.get(id)?.latest is some(Contact { at, report })
+  bridge.last_seen(id) is some(Sighting { at, timetable })
     and now - 30s < at < now + 30s
-    and report.timetable is some(named)
+    and timetable is some(named)
     and bridge.timetable?.id != named
 }
 
 pub fn on_old_timetable(bridge: Bridge, now: Moment) -> List<SensorId> {
   claim every id: SensorId { result.has(id) == runs_another_timetable(bridge, id, now) }
 
-  bridge.sensors.keys()
-    .filter(id => {
-      sensor = bridge.sensors[id]
-      named = sensor.latest?.report.timetable else return false
-      sensor.is_responding(now) and bridge.timetable?.id != named
-    })
-    .sorted()
+  var found = List<SensorId>()
+  for id in 1..=max_sensor_id {
+    named = recent_sighting(bridge, id, now)?.timetable else continue
+    if bridge.timetable?.id != named { found.push(id) }
+  }
+
+  found
 }
 
 // This is never stored, since a sensor can fall silent without anything being saved.

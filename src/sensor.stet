@@ -2,8 +2,10 @@
 import json
 import ./radio { Address }
 
+pub const max_sensor_id = 255
+
 // A sensor's radio address.
-pub type SensorId = Int where 1 <= it <= 255
+pub type SensorId = Int where 1 <= it <= max_sensor_id
 
 // Beams are matched by name, so a name has only one spelling.
 pub type Beam = Text where is_beam_name(it), "must be 1 to 64 of a-z, 0-9, - and _"
