@@ -44,7 +44,10 @@ fn new_team(name: Str, beams: [Str]) -> Team {
 
 // The gateway hears the sensors that hear it.
 fn Team.check_in(self, reports: [CheckIn]) -> Reply {
-  heard = reports.filter(report => report.hears.has(0)).map(report => report.id)
+  @send_batch(reports.filter(report => report.hears.has(0)).map(report => report.id), reports)
+}
+
+fn Team.send_batch(self, heard: List<SensorId>, reports: [CheckIn]) -> Reply {
   @gateway.post(
     "/check-ins",
     json.object().put("gateway_hears", heard).put("sensors", reports).finish(),
@@ -538,6 +541,56 @@ test "of a line of sensors that miss messages, only the one nearest the gateway 
     expect shown.text_at("status") == status
     expect shown.json_at("needs_replacement") == to_replace
     expect shown.body.count("missing_messages") == missed.count(count => count > 20)
+  })
+}
+
+test "a sensor that's still sending to a dead relay isn't to be replaced until it has switched"
+    with scenarios {
+  with_server(() => {
+    team = new_team("ann", ["leg", "deck", "leg"])
+    reports = [healthy(1, [0, 2]), healthy(2, [1, 3]), healthy(3, [0, 2])]
+    team.switch_on(reports)
+    stage = team.add_stage(["deck"])
+    earlier = team.plan(stage)
+    _ = team.check_in(reports.map(report => CheckIn { ..report, timetable: earlier }))
+    expect team.gateway.get("/timetable").json_at("sensors.1.route") == "[2,1,0]"
+
+    wait(31s)
+    cut_off = CheckIn { ..running(earlier, 2, [3]), messages_missed: 100 }
+    _ = team.check_in([cut_off, running(earlier, 3, [0, 2])])
+    (is_deleted, while_stuck, once_switched) = each((false, "[1]", "[1,2]"), (true, "[]", "[2]"))
+    if is_deleted { _ = team.captain.delete("/sensors/1") } else { _ = team.plan(stage) }
+
+    current = team.timetable()
+    _ = team.check_in([cut_off, running(current, 3, [0, 2])])
+    report = team.readiness(stage)
+    expect report.json_at("needs_replacement") == while_stuck
+    expect report.body.contains(
+      `{"id":2,"beam":"deck","critical":true,"problems":["timetable_unconfirmed"]}`
+    )
+
+    _ = team.check_in([CheckIn { ..cut_off, timetable: current }, running(current, 3, [0, 2])])
+    expect team.readiness(stage).json_at("needs_replacement") == once_switched
+  })
+}
+
+test "a sensor isn't to be replaced for its losses while a stuck one could talk over it"
+    with scenarios {
+  with_server(() => {
+    Drafts { team, first, .. } = new_drafts()
+    earlier = team.timetable()
+    current = team.plan(first)
+    _ = team.check_in([
+      CheckIn { ..running(current, 1, [0]), messages_missed: 80 },
+      CheckIn { ..running(earlier, 2, [0]), battery_percent: 10 },
+    ])
+    report = team.readiness(first)
+    expect report.json_at("needs_replacement") == "[2]"
+    expect report.json_at("sensors.0.problems") == `["missing_messages"]`
+
+    _ = team.send_batch([1, 2], [running(current, 2, [0])])
+    expect team.status(first) == "ready"
+    expect team.readiness(first).json_at("needs_replacement") == "[1]"
   })
 }
 
