@@ -1390,7 +1390,7 @@ type Step =
   | delete(Radio)
   | restart(Radio)
   | overhear(Radio, Radio)
-  | fall_behind(Radio)
+  | fall_behind(Radio, Traffic)
   | count(Radio, Traffic)
   | zero(Radio)
   | plan(Weight)
@@ -1554,7 +1554,7 @@ fn Lab.take_step(edit self, step: Step) {
       @report(id, runs: none)
     }
     :overhear(id, other) => @report(id, @served()?.id, [other])
-    :fall_behind(id) => @report(id, runs: "an old timetable")
+    :fall_behind(id, traffic) => @report(id, runs: "an old timetable", traffic: traffic)
     :count(id, traffic) => @report(id, @served()?.id, traffic: traffic)
     :zero(id) => {
       status = captain.post("/sensors/{id}/zero", "").status()
@@ -1650,7 +1650,7 @@ fn Lab.hears_gateway(self) -> Bool { @last_batch_at is some(at) and Clock.now() 
 fn Lab.is_to_blame(self, id: Address) -> Bool {
   noted = @sensors[id]
   if @hears_gateway() and not @has_just_reported(id) { return true }
-  if noted.traffic.missed == 0 { return false }
+  if noted.traffic.missed == 0 or not @out_of_step().is_empty() { return false }
 
   served = @served() else return true
   route = served.sensors.first_where(given => given.id == id)?.route else return false

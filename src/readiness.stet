@@ -106,6 +106,10 @@ spec fn is_behind_lossy_relay(bridge: Bridge, id: SensorId) -> Bool {
 }
 
 pub fn problems(bridge: Bridge, id: SensorId, now: Moment) -> List<Problem> {
+  claim if runs_another_timetable(bridge, id, now) {
+    not result.has(:missing_messages) and not result.has(:missed_every_message)
+  }
+
   Problem.all.filter(problem => has_problem(bridge, id, bridge.sensors[id], problem, now))
 }
 
@@ -132,6 +136,14 @@ pub fn needs(bridge: Bridge, id: SensorId, remedy: Remedy, now: Moment) -> Bool 
   }
 
   claim if remedy is :replace { result == is_faulty(bridge, id, now) }
+
+  // While any radio is out of step, a live sensor with a good battery is never to be replaced.
+  claim if remedy is :replace
+      and bridge.sensors[id].latest is some(Contact { at, report })
+      and now - 30s < at <= now
+      and report.battery_percent >= 20 {
+    every other: SensorId { not (result and runs_another_timetable(bridge, other, now)) }
+  }
 
   problems(bridge, id, now)
     .any(problem => problem.remedy == remedy and not is_excused(bridge, id, problem, now))
