@@ -10,7 +10,7 @@
 4. A weight is recorded as loaded only while its stage is ready, with the time that it went on, and a load's record never changes. The only change to a loaded stage is one unloading, dated when it's recorded.
 5. Critical beams get the most readings. In a new timetable, each routed sensor on one gets at least four times those of any whole beam that isn't critical.
 6. No team sees or changes another team's test, and a gateway can't act as the captain.
-7. The captain sees which sensors to zero or replace, and isn't told to replace one for being cut off, for the gateway's silence, or for a relay's losses. One that was zeroed under load is listed for zeroing only while the bridge is bare.
+7. The captain sees which sensors to zero or replace, and isn't told to replace one for being cut off, for the gateway's silence, for a relay's losses, or for any losses while a radio runs an old timetable. One that was zeroed under load is listed for zeroing only while the bridge is bare.
 8. The total is always the sum of the weights that were loaded and not unloaded, and a weight that's on can always be unloaded.
 9. A correction changes only those of the stage's fields that it names, and one that's refused changes nothing.
 10. Correcting a name or a weight never makes the sensors confirm a timetable again.
@@ -25,7 +25,7 @@
 - A saved timetable stays until it's replaced, even one whose readings were shared by beam.
 - A timetable includes the sensors that are responding when it's made, whether or not they're zeroed.
 - The service replaces the timetable by itself only when a check-in shows a collision in it, a sensor on it is moved or deleted, or a correction changes its stage's list of critical beams, if only in order or repeats. For a new sensor or a broken route, the captain plans again. Every new timetable has to be confirmed again.
-- Missed messages don't put a sensor on the list to replace while the timetable gives it no route, its route is broken, or one of its relays isn't running the timetable or has itself missed over 20%. Before the first timetable, they do.
+- Missed messages don't put a sensor on the list to replace while the timetable gives it no route, its route is broken, or one of its relays isn't running the timetable or has itself missed over 20%. Before the first timetable, they do, if `on_old_timetable` is empty.
 - Counts from a route that has since been mended stand until the sensor's next report.
 - The captain zeroes a sensor, and that lasts from stage to stage. A zero is true or under load by the loads and unloadings that were recorded before it, so record an unloading before zeroing.
 - A sensor that's moved loses its last check-in. So the timetable that replaces the old one leaves it out, along with any sensor that only it could relay for.

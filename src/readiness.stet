@@ -72,8 +72,14 @@ fn is_route_broken(bridge: Bridge, id: SensorId, now: Moment) -> Bool {
   )
 }
 
-// Whether the timetable leaves the sensor no way to get a message through.
+// Whether the sensor runs an old timetable, or the current one leaves it no way to get a message
+// through.
 fn is_cut_off(bridge: Bridge, id: SensorId, now: Moment) -> Bool {
+  claim result
+    == (runs_another_timetable(bridge, id, now)
+      or (bridge.timetable is not none and not has_working_route(bridge, id, now)))
+
+  if is_on_old_timetable(bridge, id, now) { return true }
   current = bridge.timetable else return false
   route = current.routes.get(id) else return true
   is_route_broken(bridge, id, now) or not all_relays(bridge, route, relay => relay.runs(current.id))
@@ -81,7 +87,7 @@ fn is_cut_off(bridge: Bridge, id: SensorId, now: Moment) -> Bool {
 
 // Whether something is wrong with the sensor itself. Silence shows that only if the gateway is
 // heard and its address isn't. Lost messages do only if its route would have carried them, or there
-// are no routes yet.
+// are no routes yet, and no radio runs another timetable.
 pub spec fn is_faulty(bridge: Bridge, id: SensorId, now: Moment) -> Bool {
   is_dead = not bridge.is_gateway_silent(now)
     and not (bridge.last_seen(id)?.at is some(at) and now - 30s < at < now + 30s)
@@ -90,7 +96,8 @@ pub spec fn is_faulty(bridge: Bridge, id: SensorId, now: Moment) -> Bool {
     or report.battery_percent < 20
     or (is_lossy(bridge, id)
       and (bridge.timetable is none or has_working_route(bridge, id, now))
-      and not is_behind_lossy_relay(bridge, id))
+      and not is_behind_lossy_relay(bridge, id)
+      and every other: SensorId { not runs_another_timetable(bridge, other, now) })
 }
 
 spec fn is_lossy(bridge: Bridge, address: Address) -> Bool {
@@ -113,18 +120,31 @@ pub fn problems(bridge: Bridge, id: SensorId, now: Moment) -> List<Problem> {
   Problem.all.filter(problem => has_problem(bridge, id, bridge.sensors[id], problem, now))
 }
 
+fn has_lossy_relay(bridge: Bridge, id: SensorId) -> Bool {
+  bridge.timetable is some(current)
+    and current.routes.get(id) is some(route)
+    and not all_relays(bridge, route, relay => not relay.misses_too_many())
+}
+
 fn recent_sighting(bridge: Bridge, id: SensorId, now: Moment) -> Sighting? {
   sighting = try bridge.last_seen(id)
   if is_recent(sighting.at, now) { sighting } else { none }
 }
 
-// Whether the gateway, a move or a relay could be the cause of a problem that the sensor shows.
+// Whether the gateway, a move or another radio could be the cause of a problem that the sensor
+// shows.
 fn is_excused(bridge: Bridge, id: SensorId, problem: Problem, now: Moment) -> Bool {
+  claim if problem is :missing_messages | :missed_every_message
+      and not is_cut_off(bridge, id, now) {
+    result
+      == (is_behind_lossy_relay(bridge, id)
+        or any other: SensorId { runs_another_timetable(bridge, other, now) })
+  }
+
   match problem {
     :silent => bridge.is_gateway_silent(now) or recent_sighting(bridge, id, now) is not none
-    :missing_messages | :missed_every_message => bridge.timetable is some(current)
-      and current.routes.get(id) is some(route)
-      and not all_relays(bridge, route, relay => not relay.misses_too_many())
+    :missing_messages | :missed_every_message =>
+      has_lossy_relay(bridge, id) or not on_old_timetable(bridge, now).is_empty()
     else => false
   }
 }
@@ -139,8 +159,8 @@ pub fn needs(bridge: Bridge, id: SensorId, remedy: Remedy, now: Moment) -> Bool 
 
   // While any radio is out of step, a live sensor with a good battery is never to be replaced.
   claim if remedy is :replace
-      and bridge.sensors[id].latest is some(Contact { at, report })
-      and now - 30s < at <= now
+      and bridge.sensors.get(id)?.latest is some(Contact { at, report })
+      and now - 30s < at < now + 30s
       and report.battery_percent >= 20 {
     every other: SensorId { not (result and runs_another_timetable(bridge, other, now)) }
   }
@@ -227,13 +247,20 @@ pub spec fn runs_another_timetable(bridge: Bridge, id: SensorId, now: Moment) ->
     and bridge.timetable?.id != named
 }
 
+fn is_on_old_timetable(bridge: Bridge, id: SensorId, now: Moment) -> Bool {
+  claim result == runs_another_timetable(bridge, id, now)
+
+  named = recent_sighting(bridge, id, now)?.timetable else return false
+  bridge.timetable?.id != named
+}
+
 pub fn on_old_timetable(bridge: Bridge, now: Moment) -> List<SensorId> {
   claim every id: SensorId { result.has(id) == runs_another_timetable(bridge, id, now) }
+  claim result.is_empty() == every id: SensorId { not runs_another_timetable(bridge, id, now) }
 
   var found = List<SensorId>()
   for id in 1..=max_sensor_id {
-    named = recent_sighting(bridge, id, now)?.timetable else continue
-    if bridge.timetable?.id != named { found.push(id) }
+    if is_on_old_timetable(bridge, id, now) { found.push(id) }
   }
 
   found
