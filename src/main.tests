@@ -626,6 +626,55 @@ test "silence puts no sensor on the list to replace while the gateway is silent 
   })
 }
 
+test "while the gateway is silent, planning again is neither advised nor accepted" with scenarios {
+  with_server(() => {
+    team = new_team("ann", ["leg", "deck"])
+    stage = team.ready_stage("deck")
+    before = team.gateway.get("/timetable")
+    wait(31s)
+    report = team.readiness(stage)
+    expect report.json_at("needs_new_timetable") == "[]"
+    expect report.json_at("sensors.1.problems") == `["silent","route_broken"]`
+
+    for path in [stage, team.add_stage(["leg"])] {
+      expect is_conflict(team.captain.post("{path}/timetable", `{}`), "gateway_silent")
+    }
+
+    expect team.captain.post("/stages/missing/timetable", `{}`).status() == 404
+    expect team.captain.post("{stage}/timetable", `{"slot_count":0}`).status() == 400
+    expect team.gateway.get("/timetable").body == before.body
+
+    timetable = before.text_at("id")
+    _ = team.check_in([running(timetable, 1, [0, 2]), running(timetable, 2, [1])])
+    expect team.status(stage) == "ready"
+  })
+}
+
+test "a team's first plan is accepted before any batch" with scenarios {
+  with_server(() => {
+    team = new_team("ann", ["deck"])
+    path = "{team.add_stage(["deck"])}/timetable"
+    expect team.captain.post(path, `{}`).status() == 201
+    expect is_conflict(team.captain.post(path, `{}`), "gateway_silent")
+  })
+}
+
+test "a move, a deletion or a correction replaces the timetable though the gateway is silent"
+    with scenarios {
+  with_server(() => {
+    Drafts { team, first, .. } = new_drafts()
+    earlier = team.timetable()
+    wait(31s)
+    _ = match each("move", "correct", "delete") {
+      "move" => team.captain.put("/sensors/2", `{"beam":"brace"}`)
+      "correct" => team.captain.patch(first, `{"critical_beams":["leg"]}`)
+      else => team.captain.delete("/sensors/2")
+    }
+
+    expect team.timetable() != earlier
+  })
+}
+
 test "a critical beam that's named twice is uncovered once, at its first place" with scenarios {
   with_server(() => {
     team = new_team("ann", [])
