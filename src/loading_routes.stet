@@ -110,6 +110,9 @@ fn report_on(bridge: Bridge, stage_id: Str, stage: Stage, is_bare: Bool, now: Mo
   // The captain is never told both to add a weight and to take them all off.
   claim not (result.status is :ready and result.needs_unloading)
 
+  // Nor to plan again when no sensor could be in the plan.
+  claim if result.gateway_silent { result.needs_new_timetable.is_empty() }
+
   var troubles = List<Trouble>()
   for id in bridge.sensors.keys().sorted() {
     (beam, problems) = (bridge.sensors[id].beam, readiness.problems(bridge, id, now))

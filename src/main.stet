@@ -35,6 +35,13 @@ claim never uses private_rows.read_as except [
 claim never uses bridge.Bridge.zero except [sensor_routes.zero]
 claim never uses bridge.Bridge.check_in except [gateway_routes.check_in]
 
+// A request to plan has to go through `save_plan`, which may refuse it.
+claim never uses bridge.Bridge.plan except [
+  timetable_routes.save_plan,
+  stage_routes.replan_if_current,
+  bridge.Bridge.replan_if_routed,
+]
+
 fn add_routes(edit router: http.Router<Text>) {
   accounts.add_routes(edit router)
   gateway_keys.add_routes(edit router)

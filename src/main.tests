@@ -1620,7 +1620,10 @@ fn Lab.take_step(edit self, step: Step) {
     }
     :plan(weight) => {
       path = "{@stages[Int(weight)]}/timetable"
-      expect captain.post(path, `{"slot_count":16}`).status() == 201
+      before = @served()
+      is_refused = before is not none and not @hears_gateway()
+      expect captain.post(path, `{"slot_count":16}`).status() == if is_refused { 409 } else { 201 }
+      expect (@served() == before) == is_refused
     }
     :correct_kg(weight, kg) => {
       correction = json.object().put("weight_kg", kg).finish()

@@ -4,6 +4,7 @@ import json { Json }
 import server/http { Created, Reply, Request, Response, SignedIn }
 import server/verbs { Verbs }
 import ./access { Viewer }
+import ./bridge { Stamp }
 import ./radio { Address, Transmission }
 import ./routing { Route }
 import ./state { database, stamp, State }
@@ -68,13 +69,30 @@ data FrameSize is Json { slot_count: SlotCount = 200, slot_ms: SlotMs = 5 }
 
 fn plan(caller: SignedIn<Text>, request: Request, id: Str, size: FrameSize) -> Response {
   database.write(request, caller, (state, tx) => {
-    viewer = access.writer_for(tx)
-    critical_beams = access.stage(state, viewer, id).critical_beams
-    brief = Brief { stage: id, critical_beams, slot_count: size.slot_count, slot_ms: size.slot_ms }
-    var bridge = access.bridge(state, viewer)
-    bridge.plan(brief, stamp(edit tx))
-    view = view_of(bridge.timetable else panic("a timetable was just planned"))
-    access.save_bridge(edit state, viewer, bridge)
-    Created(view).respond()
+    Created(save_plan(edit state, access.writer_for(tx), id, size, stamp(edit tx))).respond()
   })
+}
+
+fn save_plan(
+  edit state: State,
+  viewer: Viewer,
+  id: Str,
+  size: FrameSize,
+  at: Stamp,
+) -> TimetableView {
+  spec was = access.bridge(old state, viewer)
+
+  // A timetable is never replaced while the gateway is silent, and nothing else holds up a plan.
+  claim succeeds
+    == (access.stored_stage(old state, viewer, id) is not none
+      and (was.timetable is none or not was.is_gateway_silent(at.now)))
+  claim if fails { identical(state, old state) }
+
+  critical_beams = access.stage(state, viewer, id).critical_beams
+  brief = Brief { stage: id, critical_beams, slot_count: size.slot_count, slot_ms: size.slot_ms }
+  var bridge = access.bridge(state, viewer)
+  bridge.plan(brief, at)
+  view = view_of(bridge.timetable else panic("a timetable was just planned"))
+  access.save_bridge(edit state, viewer, bridge)
+  view
 }
