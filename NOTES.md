@@ -14,6 +14,7 @@
 8. The total is always the sum of the weights that were loaded and not unloaded, and a weight that's on can always be unloaded.
 9. A correction changes only those of the stage's fields that it names, and one that's refused changes nothing.
 10. Correcting a name or a weight never makes the sensors confirm a timetable again.
+11. While the gateway is silent, a request to plan never replaces a timetable, and the captain isn't told to plan again.
 
 ## Other rules
 - A link needs both ends to have heard each other in their latest reports. One report from either end shows interference, which is remembered until one of the two sensors is deleted.

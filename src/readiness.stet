@@ -145,6 +145,7 @@ fn is_excused(bridge: Bridge, id: SensorId, problem: Problem, now: Moment) -> Bo
     :silent => bridge.is_gateway_silent(now) or recent_sighting(bridge, id, now) is not none
     :missing_messages | :missed_every_message =>
       has_lossy_relay(bridge, id) or not on_old_timetable(bridge, now).is_empty()
+    :no_route | :no_slots | :route_broken => bridge.is_gateway_silent(now)
     else => false
   }
 }
@@ -156,6 +157,7 @@ pub fn needs(bridge: Bridge, id: SensorId, remedy: Remedy, now: Moment) -> Bool 
   }
 
   claim if remedy is :replace { result == is_faulty(bridge, id, now) }
+  claim if remedy is :replan and bridge.is_gateway_silent(now) { not result }
 
   // While any radio is out of step, a live sensor with a good battery is never to be replaced.
   claim if remedy is :replace

@@ -91,6 +91,10 @@ fn save_plan(
   critical_beams = access.stage(state, viewer, id).critical_beams
   brief = Brief { stage: id, critical_beams, slot_count: size.slot_count, slot_ms: size.slot_ms }
   var bridge = access.bridge(state, viewer)
+  if bridge.timetable is not none and bridge.is_gateway_silent(at.now) {
+    fail error.conflict("the gateway has to check in first", code: "gateway_silent")
+  }
+
   bridge.plan(brief, at)
   view = view_of(bridge.timetable else panic("a timetable was just planned"))
   access.save_bridge(edit state, viewer, bridge)
