@@ -685,6 +685,54 @@ test "a critical beam that's named twice is uncovered once, at its first place" 
   })
 }
 
+test "a check-in counts though the clock has just been set back" with scenarios {
+  with_server(() => {
+    Drafts { team, first, .. } = new_drafts()
+    move_clock(-50s)
+    team.confirm(team.timetable())
+    expect team.status(first) == "ready"
+    expect team.readiness(first).json_at("gateway_silent") == "false"
+    expect team.captain.get("/sensors").body.count(`"responding":true`) == 2
+    expect team.captain.post("{first}/load", "").status() == 204
+  })
+}
+
+test "setting the clock back a little doesn't undo a silence before the last change"
+    with scenarios {
+  with_server(() => {
+    Drafts { team, first, .. } = new_drafts()
+    wait(45s)
+    if each(true, false) { _ = team.add_stage(["leg"]) } else { _ = sign_up("bo") }
+    move_clock(-40s)
+    expect team.status(first) == "not_ready"
+    expect is_conflict(team.captain.post("{first}/load", ""), "not_ready")
+  })
+}
+
+test "a stuck sensor holds up the load after the clock is set back and the service restarts"
+    with scenarios {
+  with_server(() => {
+    Stuck { team, stage, .. } = new_stuck()
+    move_clock(-50s)
+    kill()
+    start([])
+    _ = team.check_in([running(team.timetable(), 1, [0])])
+    team.expect_held_up(stage, "[2]")
+  })
+}
+
+test "the captain can still see the sensors and the readiness while the disk fails" with scenarios {
+  with_server(() => {
+    Drafts { team, first, .. } = new_drafts()
+    is_full = each(true, false)
+    set_disk_fault(if is_full { :full } else { :error })
+    expect team.captain.put("/sensors/3", `{"beam":"leg"}`).status()
+      == if is_full { 507 } else { 503 }
+    wait(5s)
+    expect team.status(first) == "ready" and team.first_sensor("responding") == "true"
+  })
+}
+
 test "a load is listed with the time that it happened, however often it's sent" with scenarios {
   with_server(() => {
     team = new_team("ann", ["leg", "deck"])
