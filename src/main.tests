@@ -721,6 +721,44 @@ test "a stuck sensor holds up the load after the clock is set back and the servi
   })
 }
 
+type Interlude = nothing | check_in | save | refusal | restart
+
+fn Drafts.go_through(self, interlude: Interlude) {
+  match interlude {
+    :nothing => {}
+    :check_in => {
+      @team.confirm(@team.timetable())
+      expect @team.status(@first) == "ready"
+    }
+    :save => _ = @team.add_stage(["leg"])
+    :refusal => expect is_conflict(@team.captain.post("{@second}/load", ""), "not_ready")
+    :restart => {
+      kill()
+      start([])
+    }
+  }
+}
+
+test "however the clock is set back, what's shown agrees with what's accepted" with scenarios {
+  set_time_limit(5m)
+  with_server(() => {
+    drafts = new_drafts()
+    move_clock(each(0s, 45s))
+    drafts.go_through(each(Interlude.nothing, :save, :refusal))
+    move_clock(each(-20s, -50s, -70s))
+    drafts.go_through(each(Interlude.all))
+
+    Drafts { team, first, second } = drafts
+    (report, responding) = (team.readiness(first), team.first_sensor("responding"))
+    expect team.captain.post("{first}/load", "").status()
+      == if report.text_at("status") == "ready" { 204 } else { 409 }
+    expect team.captain.post("/sensors/1/zero", "").status()
+      == if responding == "true" { 204 } else { 409 }
+    expect team.captain.post("{second}/timetable", `{}`).status()
+      == if report.json_at("gateway_silent") == "true" { 409 } else { 201 }
+  })
+}
+
 test "the captain can still see the sensors and the readiness while the disk fails" with scenarios {
   with_server(() => {
     Drafts { team, first, .. } = new_drafts()
