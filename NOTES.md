@@ -15,6 +15,7 @@
 9. A correction changes only those of the stage's fields that it names, and one that's refused changes nothing.
 10. Correcting a name or a weight never makes the sensors confirm a timetable again.
 11. While the gateway is silent, a request to plan never replaces a timetable, and the captain isn't told to plan again.
+12. At any one moment, the readiness report and a load agree on whether the stage is ready.
 
 ## Other rules
 - A link needs both ends to have heard each other in their latest reports. One report from either end shows interference, which is remembered until one of the two sensors is deleted.
@@ -36,6 +37,7 @@
 - A check-in is dated when it reaches the service, so a gateway mustn't send ones that it has held back.
 - Stages may be planned, loaded and unloaded in any order, and one that has been loaded or unloaded can still be planned. A stage can't be deleted once it has been loaded, or while the timetable is its own. A team has at most 10,000, counting those that are unloaded.
 - A correction that would change a loaded or unloaded stage gets 409 `already_loaded`. One that changes nothing, such as `{}` or the values that the stage has, is accepted for any stage.
+- If the clock is set back to no more than a minute before the last saved change, the service's time stands still at that change until the clock catches up or the service restarts. It follows a larger step.
 - Setting the clock back doesn't change the order of `GET /bridge` or stop an unloading, so `unloaded_at` can be before `loaded_at`. Stages that were loaded before weights were kept come first, by `loaded_at`.
 - A record's `sampling_hz` is the rate that the timetable gave the sensor, even if it had since fallen silent.
 - Making a key or deleting the account needs the `password` too, from ten minutes after logging in.

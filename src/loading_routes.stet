@@ -9,10 +9,10 @@ import ./readiness { Problem, Remedy }
 import ./record { Record }
 import ./sensor { Beam, SensorId }
 import ./stage { Stage }
-import ./state { database, State }
+import ./state { current_time, database, State }
 
 pub fn add_routes(edit router: http.Router<Text>) {
-  router.read("GET /stages/:id/readiness", show)
+  router.write("GET /stages/:id/readiness", show)  // See `current_time`.
   router.write("POST /stages/:id/load", load)
   router.write("POST /stages/:id/unload", unload)
 }
@@ -135,7 +135,7 @@ fn report_on(bridge: Bridge, stage_id: Str, stage: Stage, is_bare: Bool, now: Mo
 }
 
 fn show(caller: SignedIn<Text>, request: Request, id: Str) -> Report {
-  now = Clock.now()
+  now = current_time()
   database.read(request, state => report_for(state, access.viewer_for(caller), id, now))
 }
 

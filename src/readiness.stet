@@ -1,7 +1,7 @@
 // What's wrong with each sensor, and whether the next weight may go on.
 import ./bridge { Bridge }
 import ./radio { Address, gateway }
-import ./sensor { Beam, Contact, is_recent, max_sensor_id, Sensor, SensorId, Sighting }
+import ./sensor { Beam, Contact, max_sensor_id, Sensor, SensorId, Sighting }
 
 pub type Remedy = zero | zero_when_bare | replace | replan | wait
 
@@ -90,7 +90,7 @@ fn is_cut_off(bridge: Bridge, id: SensorId, now: Moment) -> Bool {
 // are no routes yet, and no radio runs another timetable.
 pub spec fn is_faulty(bridge: Bridge, id: SensorId, now: Moment) -> Bool {
   is_dead = not bridge.is_gateway_silent(now)
-    and not (bridge.last_seen(id)?.at is some(at) and now - 30s < at < now + 30s)
+    and not (bridge.last_seen(id)?.at is some(at) and now - 30s < at <= now + 1m)
   report = bridge.sensors.get(id)?.latest?.report else return is_dead
   is_dead
     or report.battery_percent < 20
@@ -128,7 +128,7 @@ fn has_lossy_relay(bridge: Bridge, id: SensorId) -> Bool {
 
 fn recent_sighting(bridge: Bridge, id: SensorId, now: Moment) -> Sighting? {
   sighting = try bridge.last_seen(id)
-  if is_recent(sighting.at, now) { sighting } else { none }
+  if sighting.is_recent(now) { sighting } else { none }
 }
 
 // Whether the gateway, a move or another radio could be the cause of a problem that the sensor
@@ -244,7 +244,7 @@ pub fn has_true_zero(bridge: Bridge, beam: Beam) -> Bool {
 // Such a sensor could be speaking in any slot, whether or not it's mounted or has a route.
 pub spec fn runs_another_timetable(bridge: Bridge, id: SensorId, now: Moment) -> Bool {
   bridge.last_seen(id) is some(Sighting { at, timetable })
-    and now - 30s < at < now + 30s
+    and now - 30s < at <= now + 1m
     and timetable is some(named)
     and bridge.timetable?.id != named
 }

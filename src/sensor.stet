@@ -52,6 +52,10 @@ const max_missed_percent = 20
 // seconds ahead or more, as after the clock was set back, doesn't.
 pub fn is_recent(at: Moment, now: Moment) -> Bool { now - silent_after < at < now + silent_after }
 
+// The store can date a report up to a minute ahead of a clock that was set back, and a restart then
+// returns to that clock. A stuck radio mustn't be overlooked for that.
+pub fn Sighting.is_recent(self, now: Moment) -> Bool { now - silent_after < @at <= now + 1m }
+
 pub fn Sensor.is_responding(self, now: Moment) -> Bool {
   @latest is some(contact) and is_recent(contact.at, now)
 }

@@ -5,10 +5,10 @@ import server/http { Request, Response, SignedIn }
 import server/verbs { Verbs }
 import ./access { Viewer }
 import ./sensor { Beam, Contact, Sensor, SensorId }
-import ./state { database, stamp, State }
+import ./state { current_time, database, stamp, State }
 
 pub fn add_routes(edit router: http.Router<Text>) {
-  router.read("GET /sensors", list)
+  router.write("GET /sensors", list)  // See `current_time`.
   router.write("PUT /sensors/:id", mount)
   router.write("DELETE /sensors/:id", unmount)
   router.write("POST /sensors/:id/zero", zero)
@@ -39,7 +39,8 @@ fn view_of(id: SensorId, sensor: Sensor, now: Moment) -> SensorView {
 pub data SensorList is Json { sensors: List<SensorView> }
 
 fn list(caller: SignedIn<Text>) -> SensorList {
-  list_for(database.state(), access.viewer_for(caller), Clock.now())
+  now = current_time()
+  list_for(database.state(), access.viewer_for(caller), now)
 }
 
 pub fn list_for(state: State, viewer: Viewer, now: Moment) -> SensorList {

@@ -1,5 +1,7 @@
 // The stored data, and the rules that every change to it follows.
+import error
 import server/private_rows { Private, Reader }
+import server/rules
 import server/saved_state { Tx }
 import server/store
 import ./bridge { Bridge, Stamp }
@@ -31,6 +33,18 @@ pub type State {
 pub State is store.Tables
 
 pub const database = saved_state.Database<State>.new()
+
+// The time that a change would be given now. It stands still when the machine's clock is set back a
+// little, so a reply that went by that clock could disagree with a load. This saves nothing, but
+// only a `write` route may call it.
+pub fn current_time() -> Moment {
+  database.change(rules.no_caller(), (_, tx) => {
+    tx.rollback()
+    tx.now
+  }) catch error.Error { status: 503 | 507, .. } {
+    Clock.now()  // The store can't take a change, so it can't take a load either.
+  }
+}
 
 pub fn stamp(edit tx: Tx) -> Stamp { Stamp { now: tx.now, new_id: tx.new_id() } }
 
