@@ -1,0 +1,113 @@
+// On a small machine, one team fills the store and then leaves, and another has to be able to load.
+import error
+import exec
+import json { Json }
+import settings
+import tasks
+import web
+import ./launch { start }
+
+data Joined is Json { token: Text }
+data NewKey is Json { key: Text }
+data Team { captain: web.Client, gateway: web.Client }
+
+// Signs up a team that has one zeroed sensor, on the deck.
+fn new_team(url: Url, name: Str) -> Team {
+  var captain = web.Client { site: web.site(url) }
+  login = json.object().put("name", name).put("password", "a long password").finish()
+  captain.auth = web.bearer_from_secret(captain.post_json<Joined>("/join", login).token, url)
+  key = captain.post_json<NewKey>("/keys", `{"label":"gateway"}`).key
+  gateway = web.Client { site: web.site(url), auth: web.bearer_from_secret(copy key, url) }
+  team = Team { captain, gateway }
+
+  _ = team.captain.request("/sensors/1", web.Request {
+    method: "PUT",
+    body: :json(`{"beam":"deck"}`),
+  })
+
+  team.check_in(none)
+  _ = team.captain.request("/sensors/1/zero", web.Request { method: "POST" })
+  team
+}
+
+data CheckIn is Json {
+  id: Int,
+  timetable: Text?,
+  hears: List<Int> = [0],
+  boot: Int = 1,
+  battery_percent: Int = 90,
+  messages_sent: Int = 100,
+  messages_missed: Int = 0,
+}
+
+data Batch is Json { gateway_hears: List<Int>, sensors: List<CheckIn> }
+
+data StoreFull {}
+
+fn post(client: web.Client, path: Url, body: Str) -> web.Response {
+  request = web.Request { method: "POST", body: :json(body) }
+  reply = client.send(path, request)
+  if reply.status() == 507 { fail StoreFull {} }
+  reply.require_success(request)
+}
+
+fn Team.check_in(self, timetable: Text?) {
+  batch = Batch { gateway_hears: [1], sensors: [CheckIn { id: 1, timetable }] }
+  _ = post(@gateway, "/check-ins", json.encode(batch))
+}
+
+fn Team.add_stage(self, critical_beams: List<Text>) -> Text {
+  draft = json.object().put("name", "midspan").put("critical_beams", critical_beams).finish()
+  post(@captain, "/stages", draft).json().at("id").text()
+}
+
+fn Team.plan(self, stage: Str) -> Text {
+  post(@captain, "/stages/{stage}/timetable", `{}`).json().at("id").text()
+}
+
+fn Team.load(self, stage: Str, timetable: Text) {
+  @check_in(timetable)
+  _ = post(@captain, "/stages/{stage}/load", `{}`)
+}
+
+// Returns false if the store is too full for it.
+fn has_room_for(change: fn() fails StoreFull | error.Error | json.Error) -> Bool {
+  change() catch StoreFull(_) { return false }
+  true
+}
+
+fn wait_for_room(change: fn() fails StoreFull | error.Error | json.Error) {
+  deadline = Clock.monotonic() + 1m
+  while not has_room_for(change) {
+    if Clock.monotonic() > deadline { panic("the store is still full after a minute") }
+    _ = tasks.sleep(200ms)
+  }
+}
+
+fn main() {
+  url = settings.url("URL") else panic("URL isn't set")
+  small: List<exec.EnvVar> = [exec.EnvVar { name: "STET_MEMORY", value: "256M" }]
+  longest_beams = List.filled_by(255, i => i.zero_pad(64))
+  var server = start(small)
+  ann = new_team(url, "ann")
+  for is_killed in [false, true] {
+    stage = ann.add_stage(["deck"])
+    ann.check_in(none)
+    timetable = ann.plan(stage)
+
+    bo = new_team(url, "bo")
+    var count = 0
+    while has_room_for(() => _ = bo.add_stage(longest_beams)) { count += 1 }
+    Console.print("{count} stages filled the store")
+    _ = bo.captain.request("/me", web.Request { method: "DELETE" })
+    if is_killed {
+      _ = exec.stop(server, :kill, 0s)
+      server = start(small)
+    }
+
+    wait_for_room(() => ann.load(stage, timetable))
+    wait_for_room(() => _ = ann.add_stage(longest_beams))
+  }
+
+  _ = exec.stop(server, :term, 10s)
+}
