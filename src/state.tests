@@ -197,3 +197,28 @@ test "a removed team's data is deleted, and nobody else's is" {
   expect state.bridges.all().keys() == ["bo"]
   expect state.stages.size() == 1 and state.stages.has(("bo", "first"))
 }
+
+fn State.row_count(self) -> Int { @bridges.size() + @stages.size() + @records.size() }
+
+// A change holds the rows that it removes in memory, and there may be little to spare.
+test "however much a removed team had, all of it goes, a few rows in each change" {
+  var state = state_of(["ann", "bo"]), tx = saved_state.fake_tx("ann", noon)
+  (count, loaded_every) = (each(0, 1, 49, 50, 51, 100, 1_000), each(1, 3, 1_000))
+  record = Private("ann", Record(ready_bridge(), 0, noon))
+  for i in 1..=count {
+    add_stage(edit state, "ann", "{i}")
+    if i % loaded_every != 0 { continue }
+    state.stages.put(("ann", "{i}"), Private("ann", Stage { ..midspan, loaded_at: noon }))
+    state.records.put(("ann", "{i}"), record)
+  }
+
+  others = state_of(["bo"]).row_count()
+  while state.row_count() > others {
+    before = state.row_count()
+    expect is_allowed(state, "ann", after => after.remove_member(edit tx, "ann"))
+    state.remove_member(edit tx, "ann")
+    expect 0 < before - state.row_count() <= 200
+  }
+
+  expect state.bridges.has("bo") and state.stages.has(("bo", "first"))
+}

@@ -20,14 +20,15 @@ fn new_team(url: Url, name: Str) -> Team {
   gateway = web.Client { site: web.site(url), auth: web.bearer_from_secret(copy key, url) }
   team = Team { captain, gateway }
 
-  _ = team.captain.request("/sensors/1", web.Request {
-    method: "PUT",
-    body: :json(`{"beam":"deck"}`),
-  })
-
+  team.mount(1, "deck")
   team.check_in(none)
   _ = team.captain.request("/sensors/1/zero", web.Request { method: "POST" })
   team
+}
+
+fn Team.mount(self, id: Int, beam: Str) {
+  body = json.object().put("beam", beam).finish()
+  _ = @captain.request("/sensors/{id}", web.Request { method: "PUT", body: :json(body) })
 }
 
 data CheckIn is Json {
@@ -84,21 +85,36 @@ fn wait_for_room(change: fn() fails StoreFull | error.Error | json.Error) {
   }
 }
 
-fn main() {
-  url = settings.url("URL") else panic("URL isn't set")
-  small: List<exec.EnvVar> = [exec.EnvVar { name: "STET_MEMORY", value: "256M" }]
-  longest_beams = List.filled_by(255, i => i.zero_pad(64))
+const longest_beams: List<Text> = List.filled_by(255, i => i.zero_pad(64))
+
+// Which of a team's rows take up the room.
+type Filling = stages | records
+
+fn Team.fill_store(self, filling: Filling) {
+  match filling {
+    :stages => while has_room_for(() => _ = @add_stage(longest_beams)) {}
+    :records => {
+      for id in 2..=255 { @mount(id, longest_beams[id - 1]) }
+      while has_room_for(() => {
+        stage = @add_stage(["deck"])
+        @load(stage, @plan(stage))
+      }) {}
+    }
+  }
+}
+
+fn fill_and_leave(url: Url, memory: Setting, filling: Filling) {
+  small: List<exec.EnvVar> = [exec.EnvVar { name: "STET_MEMORY", value: memory }]
   var server = start(small)
-  ann = new_team(url, "ann")
+  ann = new_team(url, "ann-{filling.name}")
   for is_killed in [false, true] {
     stage = ann.add_stage(["deck"])
     ann.check_in(none)
     timetable = ann.plan(stage)
 
     bo = new_team(url, "bo")
-    var count = 0
-    while has_room_for(() => _ = bo.add_stage(longest_beams)) { count += 1 }
-    Console.print("{count} stages filled the store")
+    bo.fill_store(filling)
+    _ = ann.captain.get("/stages/{stage}/readiness")
     _ = bo.captain.request("/me", web.Request { method: "DELETE" })
     if is_killed {
       _ = exec.stop(server, :kill, 0s)
@@ -106,8 +122,14 @@ fn main() {
     }
 
     wait_for_room(() => ann.load(stage, timetable))
-    wait_for_room(() => _ = ann.add_stage(longest_beams))
+    for _ in 0..100 { wait_for_room(() => _ = ann.add_stage(longest_beams)) }
   }
 
   _ = exec.stop(server, :term, 10s)
+}
+
+fn main() {
+  url = settings.url("URL") else panic("URL isn't set")
+  fill_and_leave(url, "128M", :records)
+  fill_and_leave(url, "256M", :stages)
 }
