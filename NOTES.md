@@ -16,6 +16,7 @@
 10. Correcting a name or a weight never makes the sensors confirm a timetable again.
 11. While the gateway is silent, a request to plan never replaces a timetable, and the captain isn't told to plan again.
 12. At any one moment, the readiness report and a load agree on whether the stage is ready.
+13. All of a deleted team's data goes, even when the store is full or the service is restarted midway.
 
 ## Other rules
 - A link needs both ends to have heard each other in their latest reports. One report from either end shows interference, which is remembered until one of the two sensors is deleted.

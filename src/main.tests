@@ -5,7 +5,8 @@ import time
 import server/access_test { Customer }
 import server/request_search
 import server/scenarios {
-  Reply, TestClient, anonymous, as_user, day, kill, move_clock, set_disk_fault, start, wait,
+  Reply, TestClient, anonymous, as_user, becomes_true, day, kill, move_clock, set_disk_fault, start,
+  stored_rows, wait,
 }
 import server/two_worlds
 import ./radio { Address }
@@ -1500,6 +1501,34 @@ test "an old session needs the password to delete the account" with scenarios {
     wait(day)
     expect ann.delete("/me").status() == 403
     expect ann.call("DELETE", "/me", `{"password":"ann password"}`).status() == 204
+  })
+}
+
+test "whatever fails, all of a deleted team's data goes, and no other's" with scenarios {
+  set_time_limit(120s)
+  with_server(() => {
+    ann = new_rig("ann", ["deck"])
+    ann.load(ann.a)
+    bo = new_rig("bo", ["deck"])
+    bo.load(bo.a)
+    for _ in 0..50 { _ = bo.team.add_stage(["deck"]) }
+    bo.load(bo.team.add_stage(["deck"]))
+
+    reply = simulate(() => {
+      answer = bo.team.captain.delete("/me")
+      wait(3s)
+      answer
+    })
+
+    if reply.end is not :status(204) {
+      _ = bo.team.captain.call("DELETE", "/me", `{"password":"bo password"}`)
+    }
+
+    expect becomes_true(
+      1m,
+      () => ["bridges", "stages", "records"].map(name => stored_rows(name).size) == [1, 3, 1],
+    )
+    ann.team.expect_weights(100, [ann.a])
   })
 }
 

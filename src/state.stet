@@ -70,13 +70,24 @@ pub fn State.stages_on(self, team: Str) -> List<Text> {
   @stages.all_with_key(it => it.on_bridge, team).keys().map(((_, id)) => id)
 }
 
-// Deletes a removed team's data. The library calls it as that team.
-pub fn State.remove_member(edit self, edit tx: Tx, _member_id: Str) {
+// A change holds the rows that it removes in memory, and a stage with its record can take 65 KB.
+const stages_per_removal = 50
+
+// Deletes some of a removed team's data, and returns whether there's more. The library calls it as
+// that team until there isn't, even across a restart.
+pub fn State.remove_member(edit self, edit tx: Tx, _member_id: Str) -> Bool {
+  require tx.members.get(tx.user_id) is none
+
   // A new table won't compile until it's listed here.
   State { bridges: _, stages: _, records: _ } = self
+  tx.allow_when_full()
   @bridges.remove(tx.user_id)
-  _ = @stages.remove_range(:under(tx.user_id))
-  _ = @records.remove_range(:under(tx.user_id))
+  for key in @stages.all().under(tx.user_id).limit(stages_per_removal).keys() {
+    @stages.remove(key)
+    @records.remove(key)
+  }
+
+  @stages.count_under(tx.user_id) > 0
 }
 
 // Whether a team's timetable, if it has one, is for one of its stages and just that stage's beams.
@@ -110,11 +121,11 @@ pub State is saved_state.Stored {
       tx.keeps_rule("a team can change only its own records", only_own_records)
     proved require kept_only_own_records
 
-    // A team that leaves removes all of its own rows, and adds none. The other rules would only
-    // spend time on them, and there can be 20,000.
+    // Once a team's account and bridge are gone, its stages may be removed, each with its record.
     has_left = not bridges.has(tx.user_id)
-      and stages.count_under(tx.user_id) == 0
-      and records.count_under(tx.user_id) == 0
+      and tx.members.get(tx.user_id) is none
+      and stages.all_changes(before.stages, (key, _, row) => row is none and not records.has(key))
+      and records.all_changes(before.records, (key, _, row) => row is none and not stages.has(key))
     if has_left { return }
 
     reader = private_rows.read_as(tx.user_id)

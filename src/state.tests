@@ -1,5 +1,6 @@
 // These tests break each rule in `State.rules` on purpose. The routes never do, so nothing else
 // would notice if a rule were weakened or removed.
+import server/members
 import ./samples { at_noon, noon, planned_bridge, ready_bridge, running }
 
 // Returns whether the rules let `team` make this edit to `before`.
@@ -119,7 +120,7 @@ test "a loaded stage is kept until its team leaves" {
   expect not is_allowed(before, "ann", state => state.stages.remove(("ann", "first")))
   expect not is_allowed(before, "ann", state => add_stage(edit state, "ann", "first"))
   var tx = saved_state.fake_tx("ann", noon)
-  expect is_allowed(before, "ann", state => state.remove_member(edit tx, "ann"))
+  expect is_allowed(before, "ann", state => _ = state.remove_member(edit tx, "ann"))
 }
 
 fn may_save_first(before: State, stage: Stage) -> Bool {
@@ -189,10 +190,24 @@ test "a record never changes, and only its own team can remove it, by leaving" {
   })
 }
 
+test "a team that still has its account can't remove a loaded stage" {
+  var joining = saved_state.fake_tx("", noon)
+  team = copy members.add_account(edit joining, "ann", members.no_password(), database).id
+  var before = state_of([team]), tx = saved_state.fake_tx(team, noon)
+  before.stages.put((team, "first"), Private(team, Stage { ..midspan, loaded_at: noon }))
+  var after = copy before
+  _ = after.remove_member(edit tx, team)
+
+  has_account = each(true, false)
+  if has_account { tx.members = joining.members }
+  saved_state.run_rules(before, after, edit tx)
+  expect (tx.broken_rule is not none) == has_account
+}
+
 test "a removed team's data is deleted, and nobody else's is" {
   var state = state_of(["ann", "bo"]), tx = saved_state.fake_tx("ann", Moment.epoch())
   for team in ["ann", "bo"] { add_record(edit state, team) }
-  state.remove_member(edit tx, "ann")
+  expect not state.remove_member(edit tx, "ann")
   expect state.records.size() == 1 and state.records.has(("bo", "first"))
   expect state.bridges.all().keys() == ["bo"]
   expect state.stages.size() == 1 and state.stages.has(("bo", "first"))
@@ -215,8 +230,9 @@ test "however much a removed team had, all of it goes, a few rows in each change
   others = state_of(["bo"]).row_count()
   while state.row_count() > others {
     before = state.row_count()
-    expect is_allowed(state, "ann", after => after.remove_member(edit tx, "ann"))
-    state.remove_member(edit tx, "ann")
+    expect is_allowed(state, "ann", after => _ = after.remove_member(edit tx, "ann"))
+    has_more = state.remove_member(edit tx, "ann")
+    expect has_more == (state.row_count() > others)
     expect 0 < before - state.row_count() <= 200
   }
 

@@ -90,30 +90,36 @@ const longest_beams: List<Text> = List.filled_by(255, i => i.zero_pad(64))
 // Which of a team's rows take up the room.
 type Filling = stages | records
 
-fn Team.fill_store(self, filling: Filling) {
+fn Team.add_filler(self, filling: Filling) {
   match filling {
-    :stages => while has_room_for(() => _ = @add_stage(longest_beams)) {}
+    :stages => _ = @add_stage(longest_beams)
     :records => {
-      for id in 2..=255 { @mount(id, longest_beams[id - 1]) }
-      while has_room_for(() => {
-        stage = @add_stage(["deck"])
-        @load(stage, @plan(stage))
-      }) {}
+      stage = @add_stage(["deck"])
+      @load(stage, @plan(stage))
     }
   }
+}
+
+// Returns how many stages it took.
+fn Team.fill_store(self, filling: Filling) -> Int {
+  for id in 2..=255 { @mount(id, longest_beams[id - 1]) }
+  var count = 0
+  while has_room_for(() => @add_filler(filling)) { count += 1 }
+  count
 }
 
 fn fill_and_leave(url: Url, memory: Setting, filling: Filling) {
   small: List<exec.EnvVar> = [exec.EnvVar { name: "STET_MEMORY", value: memory }]
   var server = start(small)
   ann = new_team(url, "ann-{filling.name}")
-  for is_killed in [false, true] {
+  var counts = List<Int>()
+  for is_killed in [true, false] {
     stage = ann.add_stage(["deck"])
     ann.check_in(none)
     timetable = ann.plan(stage)
 
     bo = new_team(url, "bo")
-    bo.fill_store(filling)
+    counts.push(bo.fill_store(filling))
     _ = ann.captain.get("/stages/{stage}/readiness")
     _ = bo.captain.request("/me", web.Request { method: "DELETE" })
     if is_killed {
@@ -125,6 +131,9 @@ fn fill_and_leave(url: Url, memory: Setting, filling: Filling) {
     for _ in 0..100 { wait_for_room(() => _ = ann.add_stage(longest_beams)) }
   }
 
+  // A restart frees a little room by itself, so Ann's load doesn't show that the data went.
+  Console.print("{filling.name}: the store was full after {counts}")
+  if counts[1] < counts[0] / 2 { panic("most of the room didn't come back after the kill") }
   _ = exec.stop(server, :term, 10s)
 }
 
