@@ -1,8 +1,5 @@
 # Notes
 
-## Open question
-- Should the captain be able to correct a stage that has been loaded? The ticket for corrections doesn't mention one, and rule 4 forbids it, so it's refused. A wrong weight that's noticed only after the load therefore stays in the total until it's unloaded. Allowing it would leave records, and zeros taken under that weight, with the old total.
-
 ## What must always hold
 1. Transmissions that are known to interfere never share a time slot, even if we learn of it after the timetable was made.
 2. Every relay has enough slots to forward what it receives, as well as its own readings.
