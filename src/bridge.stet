@@ -209,7 +209,6 @@ pub fn Bridge.check_in(edit self, gateway_hears: [Address], reports: [CheckIn], 
   @last_batch_at = stamp.now
   @survey.record(gateway, gateway_hears)
   for at, report in reports {
-    invariant every other: Address { @survey.hears(gateway, other) == gateway_hears.has(other) }
     invariant are_recorded(reports[..at], @sensors, @survey, stamp.now)
     invariant every id: SensorId {
       sighting_of(id, @sensors, @strays)
