@@ -5,63 +5,18 @@ import time
 import server/access_test { Customer }
 import server/request_search
 import server/scenarios {
-  Reply, TestClient, anonymous, as_user, becomes_true, day, kill, move_clock, set_disk_fault, start,
-  stored_rows, wait,
+  Reply, anonymous, becomes_true, day, kill, move_clock, set_disk_fault, start, stored_rows, wait,
 }
 import server/two_worlds
 import ./radio { Address }
 import ./samples { healthy, running }
+import ./scenes/helpers {
+  id_in, is_conflict, log_in, new_team, readings_in, sign_up, Team, zeroed_team,
+}
 import ./sensor { CheckIn, SensorId }
 import ./stage { WeightKg }
 
-fn with_server(scenario: fn()) { scenarios.run(main, scenario) }
-
-fn sign_up(name: Str) -> TestClient {
-  as_user(name).with_login(anonymous().post("/join", "name={name}&password={name}+password", :form))
-}
-
-fn log_in(name: Str) -> TestClient {
-  as_user(name)
-    .with_login(anonymous().post("/login", "name={name}&password={name}+password", :form))
-}
-
-data Team { captain: TestClient, gateway: TestClient, key_id: Text }
-
-// Signs up a team, and mounts sensor 1 on the first beam, sensor 2 on the second, and so on.
-fn new_team(name: Str, beams: [Str]) -> Team {
-  captain = sign_up(name)
-  for index, beam in beams {
-    body = json.object().put("beam", beam).finish()
-    expect captain.put("/sensors/{index + 1}", body).status() == 204
-  }
-
-  key = captain.post("/keys", `{"label":"gateway"}`)
-  Team {
-    captain,
-    gateway: as_user("{name}-gateway").with_login(key, "key"),
-    key_id: key.text_at("id"),
-  }
-}
-
-// The gateway hears the sensors that hear it.
-fn Team.check_in(self, reports: [CheckIn]) -> Reply {
-  @send_batch(reports.filter(report => report.hears.has(0)).map(report => report.id), reports)
-}
-
-fn Team.send_batch(self, heard: List<SensorId>, reports: [CheckIn]) -> Reply {
-  @gateway.post(
-    "/check-ins",
-    json.object().put("gateway_hears", heard).put("sensors", reports).finish(),
-  )
-}
-
-data Draft is json.Json { name: Text, critical_beams: List<Text>, weight_kg: Int? }
-
-// Returns the new stage's path.
-fn Team.add_stage(self, critical_beams: List<Text>, weight_kg: Int? = none) -> Text {
-  draft = Draft { name: "{@captain.name} midspan", critical_beams, weight_kg }
-  "/stages/{@captain.post("/stages", json.encode(draft)).text_at("id")}"
-}
+pub fn with_server(scenario: fn()) { scenarios.run(main, scenario) }
 
 // Readies a stage for sensor 2's beam, with sensor 1 as its relay, and returns the stage's path.
 fn Team.ready_stage(self, beam: Str) -> Text {
@@ -76,70 +31,6 @@ fn Team.next_stage(self, beam: Str) -> Text {
   timetable = @captain.post("{stage}/timetable", `{"slot_count":9}`).text_at("id")
   _ = @check_in([running(timetable, 1, [0, 2]), running(timetable, 2, [1])])
   stage
-}
-
-// Checks these sensors in, and zeroes them.
-fn Team.switch_on(self, reports: [CheckIn]) {
-  _ = @check_in(reports)
-  for report in reports {
-    expect @captain.post("/sensors/{report.id}/zero", "").status() == 204
-  }
-}
-
-// Returns the new timetable's id.
-fn Team.plan(self, stage: Str) -> Text { @captain.post("{stage}/timetable", `{}`).text_at("id") }
-
-fn Team.readiness(self, stage: Str) -> Reply { @captain.get("{stage}/readiness") }
-fn Team.record(self, stage: Str) -> Reply { @captain.get("{stage}/record") }
-fn Team.status(self, stage: Str) -> Text { @readiness(stage).text_at("status") }
-
-test "a sensor needs an address and a beam's name" with scenarios {
-  with_server(() => {
-    ann = sign_up("ann")
-    expect ann.put("/sensors/255", `{"beam":"top-chord_2"}`).status() == 204
-    for id in ["0", "256", "one"] {
-      expect ann.put("/sensors/{id}", `{"beam":"a"}`).status() == 404
-    }
-
-    for body in [`{}`, `{"beam":""}`, `{"beam":"Top chord"}`] {
-      expect ann.put("/sensors/1", body).status() == 400
-    }
-  })
-}
-
-test "a check-in is shown to the captain, and survives a crash" with scenarios {
-  with_server(() => {
-    team = new_team("ann", ["deck", "leg"])
-    expect team.check_in([healthy(1, [0, 2]), healthy(7, [0])]).json_at("unknown_sensors") == "[7]"
-
-    kill()
-    start([])
-    listed = team.captain.get("/sensors")
-    expect listed.int_at("sensors.size") == 2
-    expect listed.json_at("sensors.0.last_check_in.report") == json.encode(healthy(1, [0, 2]))
-    expect listed.json_at("sensors.0.responding") == "true"
-    expect listed.json_at("sensors.1.responding") == "false"
-  })
-}
-
-test "a batch with a bad report saves nothing" with scenarios {
-  with_server(() => {
-    team = new_team("ann", ["deck", "leg"])
-    (good, other) = (json.encode(healthy(1, [0])), json.encode(healthy(2, [0])))
-    bad_reports = [
-      good,
-      other.replace(`"battery_percent":90`, `"battery_percent":101`),
-      other.replace(`"messages_missed":0`, `"messages_missed":101`),
-      other.replace("[0]", "[256]"),
-    ]
-
-    for bad in bad_reports {
-      body = `{"gateway_hears":[1],"sensors":[` + "{good},{bad}" + `]}`
-      expect team.gateway.post("/check-ins", body).status() == 400
-    }
-
-    expect team.captain.get("/sensors").json_at("sensors.0.last_check_in") == "null"
-  })
 }
 
 test "only a live key can check in, and it can't act as the captain" with scenarios {
@@ -199,14 +90,6 @@ test "the gateway is given each sensor's rate, route and turns" with scenarios {
     expect team.captain.delete("/sensors/2").status() == 404
     expect team.gateway.get("/timetable").int_at("sensors.size") == 1
   })
-}
-
-// The readings that the gateway is told to take from each sensor, in order of address.
-fn readings_in(timetable: Reply) -> List<Int> {
-  List.filled_by(
-    timetable.int_at("sensors.size"),
-    i => timetable.int_at("sensors.{i}.readings_per_frame"),
-  )
 }
 
 test "each of a stage's critical beams gets its share" with scenarios {
@@ -378,8 +261,7 @@ test "a stage stops being ready when its sensors fall silent" with scenarios {
 test "a sensor on the old timetable holds up the load until it switches, stops or falls silent"
     with scenarios {
   with_server(() => {
-    team = new_team("ann", ["deck", "leg"])
-    team.switch_on([healthy(1, [0]), healthy(2, [0])])
+    team = zeroed_team("ann", ["deck", "leg"])
     earlier = team.plan(team.add_stage(["leg"]))
     _ = team.check_in([running(earlier, 1, [0]), running(earlier, 2, [0])])
 
@@ -415,16 +297,13 @@ test "a sensor on the old timetable holds up the load until it switches, stops o
 data Stuck { team: Team, stage: Text, earlier: Text }
 
 fn new_stuck() -> Stuck {
-  team = new_team("ann", ["deck", "leg"])
-  team.switch_on([healthy(1, [0]), healthy(2, [0])])
+  team = zeroed_team("ann", ["deck", "leg"])
   earlier = team.plan(team.add_stage(["leg"]))
   team.confirm(earlier)
   stage = team.add_stage(["deck"])
   _ = team.check_in([running(team.plan(stage), 1, [0]), running(earlier, 2, [0])])
   Stuck { team, stage, earlier }
 }
-
-fn Team.timetable(self) -> Text { @gateway.get("/timetable").text_at("id") }
 
 fn Team.expect_held_up(self, stage: Str, on_old_timetable: Str) {
   report = @readiness(stage)
@@ -488,8 +367,7 @@ test "a stuck radio holds up the load though it's deleted, or was never mounted"
 
 test "a sensor that has sent nothing doesn't cover its beam, but can relay" with scenarios {
   with_server(() => {
-    team = new_team("ann", ["leg", "deck"])
-    team.switch_on([healthy(1, [0, 2]), healthy(2, [1])])
+    team = zeroed_team("ann", ["leg", "deck"], [(0, 1), (1, 2)])
     stage = team.add_stage(["deck"])
     timetable = team.plan(stage)
     (relay, critical) = (running(timetable, 1, [0, 2]), running(timetable, 2, [1]))
@@ -520,9 +398,8 @@ test "a sensor that has sent nothing doesn't cover its beam, but can relay" with
 test "of a line of sensors that miss messages, only the one nearest the gateway is to be replaced"
     with scenarios {
   with_server(() => {
-    team = new_team("ann", ["leg", "leg", "deck"])
-    var reports: List<CheckIn> = [healthy(1, [0, 2]), healthy(2, [1, 3]), healthy(3, [2])]
-    team.switch_on(reports)
+    team = zeroed_team("ann", ["leg", "leg", "deck"], [(0, 1), (1, 2), (2, 3)])
+    var reports = copy team.reports
     stage = team.add_stage(["deck"])
     timetable = team.plan(stage)
     (missed, status, to_replace) = each(
@@ -548,12 +425,10 @@ test "of a line of sensors that miss messages, only the one nearest the gateway 
 test "a sensor that's still sending to a dead relay isn't to be replaced until it has switched"
     with scenarios {
   with_server(() => {
-    team = new_team("ann", ["leg", "deck", "leg"])
-    reports = [healthy(1, [0, 2]), healthy(2, [1, 3]), healthy(3, [0, 2])]
-    team.switch_on(reports)
+    team = zeroed_team("ann", ["leg", "deck", "leg"], [(0, 1), (1, 2), (2, 3), (3, 0)])
     stage = team.add_stage(["deck"])
     earlier = team.plan(stage)
-    _ = team.check_in(reports.map(report => CheckIn { ..report, timetable: earlier }))
+    team.confirm(earlier)
     expect team.gateway.get("/timetable").json_at("sensors.1.route") == "[2,1,0]"
 
     wait(31s)
@@ -598,8 +473,7 @@ test "a sensor isn't to be replaced for its losses while a stuck one could talk 
 test "silence puts no sensor on the list to replace while the gateway is silent too"
     with scenarios {
   with_server(() => {
-    team = new_team("ann", ["deck", "leg"])
-    team.switch_on([healthy(1, [0]), healthy(2, [0])])
+    team = zeroed_team("ann", ["deck", "leg"])
     stage = team.add_stage(["deck"])
     timetable = team.plan(stage)
     _ = team.check_in([
@@ -875,13 +749,11 @@ data Rig { team: Team, reports: List<CheckIn>, a: Text, b: Text, c: Text }
 
 // Each sensor is linked straight to the gateway, and has a true zero.
 fn new_rig(name: Str, beams: [Str]) -> Rig {
-  team = new_team(name, beams)
-  reports = List.filled_by(beams.size, i => healthy(i + 1, [0]))
-  team.switch_on(reports)
+  team = zeroed_team(name, beams)
   a = team.add_stage(["deck"], 100)
   b = team.add_stage(["deck"], 50)
   c = team.add_stage(["deck"], 25)
-  Rig { team, reports, a, b, c }
+  Rig { team, reports: team.reports, a, b, c }
 }
 
 // Plans the stage, and has every sensor confirm.
@@ -897,10 +769,6 @@ fn Rig.load(self, stage: Str) {
 
 fn Rig.unload(self, stage: Str) {
   expect @team.captain.post("{stage}/unload", "").status() == 204
-}
-
-fn is_conflict(reply: Reply, code: Str) -> Bool {
-  reply.status() == 409 and reply.text_at("error") == code
 }
 
 test "a weight comes off once, and its stage can't then be loaded or deleted" with scenarios {
@@ -948,16 +816,6 @@ test "a weight comes off whatever the state of the sensors, the timetable or the
   })
 }
 
-fn id_in(path: Str) -> Text { path.trim_prefix("/stages/") }
-
-fn Team.expect_weights(self, total_kg: Int, stages: [Text]) {
-  expect @captain.get("/bridge").body
-    == json.object()
-      .put("total_kg", total_kg)
-      .put("stages", stages.map(path => id_in(path)))
-      .finish()
-}
-
 test "the bridge has the weights that are on, in the order that they were loaded" with scenarios {
   with_server(() => {
     rig = new_rig("ann", ["deck", "leg"])
@@ -985,15 +843,6 @@ test "the bridge has the weights that are on, in the order that they were loaded
     rig.unload(rig.b)
     rig.team.expect_weights(25, [rig.c])
   })
-}
-
-fn Team.zero(self, id: SensorId) {
-  expect @captain.post("/sensors/{id}/zero", "").status() == 204
-}
-
-// A field of sensor 1, as `GET /sensors` gives it.
-fn Team.first_sensor(self, field: Str) -> Text {
-  @captain.get("/sensors").json_at("sensors.0.{field}")
 }
 
 test "a sensor that's zeroed under load covers nothing until it's zeroed on a bare bridge"
@@ -1179,18 +1028,13 @@ test "one team's weights are nothing to another team, or to a gateway" with scen
 data Drafts { team: Team, first: Text, second: Text }
 
 fn new_drafts() -> Drafts {
-  team = new_team("ann", ["deck", "leg"])
-  team.switch_on([healthy(1, [0]), healthy(2, [0])])
+  team = zeroed_team("ann", ["deck", "leg"])
   paths = [
     `{"name":"first","critical_beams":["deck"],"weight_kg":500}`,
     `{"name":"second","critical_beams":["deck"],"weight_kg":25}`,
   ].map(draft => "/stages/{team.captain.post("/stages", draft).text_at("id")}")
   team.confirm(team.plan(paths[0]))
   Drafts { team, first: paths[0], second: paths[1] }
-}
-
-fn Team.confirm(self, timetable: Str) {
-  _ = @check_in([running(timetable, 1, [0]), running(timetable, 2, [0])])
 }
 
 // Returns the corrected stage's JSON.
