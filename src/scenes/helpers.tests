@@ -69,7 +69,7 @@ pub fn Team.check_in(self, reports: [CheckIn]) -> Reply {
   @send_batch(reports.filter(report => report.hears.has(0)).map(report => report.id), reports)
 }
 
-pub fn Team.send_batch(self, heard: List<SensorId>, reports: [CheckIn]) -> Reply {
+pub fn Team.send_batch(self, heard: List<Address>, reports: [CheckIn]) -> Reply {
   @gateway.post(
     "/check-ins",
     json.object().put("gateway_hears", heard).put("sensors", reports).finish(),
