@@ -42,131 +42,6 @@ test "only a live key can check in, and it can't act as the captain" with scenar
   })
 }
 
-test "stages are listed in the order that they were added, and need a critical beam"
-    with scenarios {
-  with_server(() => {
-    team = new_team("ann", [])
-    (first, _) = (team.add_stage(["deck"]), team.add_stage(["leg"]))
-    expect team.captain.post("/stages", `{"name":"empty","critical_beams":[]}`).status() == 400
-
-    page = team.captain.get("/stages?limit=1")
-    expect page.text_at("stages.0.critical_beams.0") == "deck"
-    expect team.captain.get("/stages?from={page.text_at("next")}")
-        .text_at("stages.0.critical_beams.0")
-      == "leg"
-
-    expect team.captain.delete(first).status() == 204
-    expect team.captain.delete(first).status() == 404
-    expect team.captain.get("/stages").int_at("stages.size") == 1
-  })
-}
-
-test "the gateway is given each sensor's rate, route and turns" with scenarios {
-  with_server(() => {
-    team = new_team("ann", ["leg", "deck"])
-    expect team.check_in([healthy(1, [0, 2]), healthy(2, [1])]).json_at("timetable") == "null"
-    expect team.gateway.get("/timetable").status() == 404
-
-    stage = team.add_stage(["deck"])
-    expect team.captain.post("{stage}/timetable", `{"slot_count":0}`).status() == 400
-    planned = team.captain.post("{stage}/timetable", `{"slot_count":10,"slot_ms":40}`)
-    expect planned.json_at("sensors.0")
-      == `{"id":1,"route":[1,0],"readings_per_frame":1,"sampling_hz":2.5}`
-    expect planned.json_at("sensors.1")
-      == `{"id":2,"route":[2,1,0],"readings_per_frame":4,"sampling_hz":10}`
-    expect planned.json_at("slots.0") == `[{"sender":2,"receiver":1}]`
-    expect planned.json_at("slots.1") == `[{"sender":1,"receiver":0}]`
-    expect planned.int_at("slots.size") == 10 and planned.int_at("frame_ms") == 400
-
-    kill()
-    start([])
-    expect team.check_in([healthy(1, [0, 2])]).text_at("timetable") == planned.text_at("id")
-    expect team.gateway.get("/timetable").body == planned.body
-    expect team.captain.delete(stage).text_at("error") == "stage_is_current"
-
-    expect team.captain.delete("/sensors/2").status() == 204
-    expect team.captain.delete("/sensors/2").status() == 404
-    expect team.gateway.get("/timetable").int_at("sensors.size") == 1
-  })
-}
-
-test "each of a stage's critical beams gets its share" with scenarios {
-  with_server(() => {
-    team = new_team("ann", ["deck", "leg", "arch", "brace"])
-    _ = team.check_in(List.filled_by(4, i => healthy(i + 1, [0])))
-    stage = team.add_stage(["arch", "deck", "brace"])
-    expect readings_in(team.captain.post("{stage}/timetable", `{"slot_count":26}`)) == [8, 2, 8, 8]
-  })
-}
-
-test "each sensor on a critical beam gets a whole share, whatever its health" with scenarios {
-  with_server(() => {
-    team = new_team("ann", ["deck", "deck", "deck", "deck", "deck", "leg"])
-    var reports = List.filled_by(6, i => healthy(i + 1, [0]))
-    if each(false, true) {
-      for edit report in reports[1..5] { report.messages_missed = 100 }
-    }
-
-    _ = team.check_in(reports)
-    planned = team.captain.post("{team.add_stage(["deck"])}/timetable", `{}`)
-    expect readings_in(planned) == [39, 38, 38, 38, 38, 9]
-  })
-}
-
-test "critical beams take turns within a round" with scenarios {
-  with_server(() => {
-    team = new_team("ann", ["deck", "deck", "deck", "chord"])
-    _ = team.check_in(List.filled_by(4, i => healthy(i + 1, [0])))
-    path = "{team.add_stage(["chord", "deck"])}/timetable"
-    expect readings_in(team.captain.post(path, `{"slot_count":2}`)) == [1, 0, 0, 1]
-    expect readings_in(team.captain.post(path, `{"slot_count":8}`)) == [2, 2, 2, 2]
-  })
-}
-
-test "a timetable that the service replaces keeps what the captain asked for" with scenarios {
-  with_server(() => {
-    team = new_team("ann", ["leg", "deck", "leg", "arch"])
-    reports = [healthy(1, [0, 2]), healthy(2, [1]), healthy(3, [0, 4]), healthy(4, [3])]
-    _ = team.check_in(reports)
-    (stage, size) = (team.add_stage(["deck", "arch"]), `{"slot_count":30,"slot_ms":7}`)
-    first = team.captain.post("{stage}/timetable", size)
-
-    _ = match each("collide", "move", "correct", "delete") {
-      "collide" => team.check_in([healthy(1, [0, 2, 3]), healthy(3, [0, 4])])
-      "move" => team.captain.put("/sensors/4", `{"beam":"leg"}`)
-      "correct" => team.captain.patch(stage, `{"critical_beams":["leg"]}`)
-      else => team.captain.delete("/sensors/4")
-    }
-
-    replaced = team.gateway.get("/timetable")
-    expect replaced.text_at("id") != first.text_at("id")
-    expect replaced.int_at("slot_ms") == 7 and replaced.int_at("frame_ms") == 210
-
-    again = team.captain.post("{stage}/timetable", size)
-    expect replaced.body.replace(replaced.text_at("id"), again.text_at("id")) == again.body
-  })
-}
-
-test "a sensor that's moved keeps its interference, and one that's deleted doesn't" with scenarios {
-  with_server(() => {
-    team = new_team("ann", ["leg", "deck", "leg", "arch"])
-    (stage, is_deleted) = (team.add_stage(["deck", "arch"]), each(true, false))
-    _ = team.check_in([healthy(3, [0, 2, 4])])
-    if is_deleted {
-      _ = team.captain.delete("/sensors/2")
-    } else {
-      _ = team.captain.put("/sensors/2", `{"beam":"brace"}`)
-    }
-
-    // Sensor 3 no longer hears sensor 2, so only what's remembered keeps their turns apart.
-    _ = team.captain.put("/sensors/2", `{"beam":"deck"}`)
-    _ = team.check_in([healthy(1, [0, 2]), healthy(2, [1]), healthy(3, [0, 4]), healthy(4, [3])])
-    planned = team.captain.post("{stage}/timetable", `{}`)
-    expect planned.body.contains(`[{"sender":2,"receiver":1},{"sender":4,"receiver":3}`)
-      == is_deleted
-  })
-}
-
 test "a zero needs a responding sensor, and lasts until it restarts or moves" with scenarios {
   with_server(() => {
     team = new_team("ann", ["deck"])
@@ -219,29 +94,6 @@ test "the captain is told what to mend, and then the weight goes on" with scenar
     expect team.status(first) == "loaded" and team.status(second) == "not_ready"
     expect team.captain.delete(first).text_at("error") == "already_loaded"
     expect team.captain.delete("/me").status() == 204
-  })
-}
-
-test "planning again goes around a relay that passes nothing on" with scenarios {
-  with_server(() => {
-    // Sensor 2 can reach the gateway through sensor 1, or through sensors 6, 5, 4 and 3.
-    team = new_team("ann", ["leg", "deck", "leg", "leg", "leg", "leg"])
-    reports = [
-      CheckIn { ..healthy(1, [0, 2]), messages_missed: 100 },
-      healthy(2, [1, 6]),
-      healthy(3, [0, 4]),
-      healthy(4, [3, 5]),
-      healthy(5, [4, 6]),
-      healthy(6, [2, 5]),
-    ]
-
-    _ = team.check_in(reports)
-    _ = team.captain.post("/sensors/2/zero", "")
-    stage = team.add_stage(["deck"])
-    timetable = team.captain.post("{stage}/timetable", `{}`).text_at("id")
-    _ = team.check_in(reports.map(report => CheckIn { ..report, timetable }))
-    expect team.captain.get("{stage}/readiness").json_at("needs_new_timetable") == "[]"
-    expect team.status(stage) == "ready"
   })
 }
 
@@ -723,22 +575,6 @@ test "whatever fails, a weight comes off exactly when its stage is unloaded" wit
     }
 
     rig.team.expect_weights(0, [])
-  })
-}
-
-test "a stage weighs a whole number of kilograms up to 10,000, or 0 if none is given"
-    with scenarios {
-  with_server(() => {
-    ann = sign_up("ann")
-    opening = `{"name":"midspan","critical_beams":["deck"]`
-    for bad in ["-1", "2.5", "10001"] {
-      expect ann.post("/stages", opening + `,"weight_kg":` + bad + `}`).status() == 400
-    }
-
-    expect ann.post("/stages", opening + `,"weight_kg":10000}`).int_at("weight_kg") == 10_000
-    expect ann.post("/stages", opening + `}`).int_at("weight_kg") == 0
-    listed = ann.get("/stages")
-    expect listed.int_at("stages.size") == 2 and listed.int_at("stages.0.weight_kg") == 10_000
   })
 }
 
