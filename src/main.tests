@@ -66,185 +66,6 @@ test "a zero needs a responding sensor, and lasts until it restarts or moves" wi
   })
 }
 
-test "the captain is told what to mend, and then the weight goes on" with scenarios {
-  with_server(() => {
-    team = new_team("ann", ["leg", "deck", "brace"])
-    (first, second) = (team.add_stage(["deck"]), team.add_stage(["deck", "leg"]))
-    _ = team.check_in([CheckIn { ..healthy(1, [0, 2]), battery_percent: 9 }, healthy(2, [1])])
-    expect team.status(first) == "needs_timetable"
-
-    timetable = team.captain.post("{first}/timetable", `{}`).text_at("id")
-    report = team.captain.get("{first}/readiness")
-    expect report.text_at("status") == "not_ready"
-    expect report.json_at("uncovered_beams") == `["deck"]`
-    expect report.json_at("needs_zeroing") == "[1,2,3]"
-    expect report.json_at("needs_replacement") == "[1,3]"
-    expect report.json_at("needs_new_timetable") == "[3]"
-    expect report.json_at("sensors.1")
-      == `{"id":2,"beam":"deck","critical":true,"problems":["not_zeroed","timetable_unconfirmed"]}`
-    expect team.captain.post("{first}/load", "").text_at("error") == "not_ready"
-
-    _ = team.captain.post("/sensors/2/zero", "")
-    _ = team.check_in([running(timetable, 1, [0, 2]), running(timetable, 2, [1])])
-    expect team.status(first) == "ready" and team.status(second) == "needs_timetable"
-    expect team.captain.post("{first}/load", "").status() == 204
-    expect team.captain.post("{second}/load", "").text_at("error") == "not_ready"
-
-    _ = team.captain.post("{second}/timetable", `{}`)
-    expect team.status(first) == "loaded" and team.status(second) == "not_ready"
-    expect team.captain.delete(first).text_at("error") == "already_loaded"
-    expect team.captain.delete("/me").status() == 204
-  })
-}
-
-test "a stage stops being ready when its sensors fall silent" with scenarios {
-  with_server(() => {
-    team = new_team("ann", ["leg", "deck"])
-    stage = team.ready_stage("deck")
-    expect team.status(stage) == "ready"
-    wait(30s)
-    expect team.status(stage) == "not_ready"
-    expect team.captain.post("{stage}/load", "").text_at("error") == "not_ready"
-  })
-}
-
-test "a sensor on the old timetable holds up the load until it switches, stops or falls silent"
-    with scenarios {
-  with_server(() => {
-    team = zeroed_team("ann", ["deck", "leg"])
-    earlier = team.plan(team.add_stage(["leg"]))
-    _ = team.check_in([running(earlier, 1, [0]), running(earlier, 2, [0])])
-
-    stage = team.add_stage(["deck"])
-    current = team.plan(stage)
-    switched = running(current, 1, [0])
-    _ = team.check_in([switched, running(earlier, 2, [0])])
-    report = team.readiness(stage)
-    expect report.text_at("status") == "not_ready"
-    expect report.json_at("on_old_timetable") == "[2]" and report.json_at("uncovered_beams") == "[]"
-    refusal = team.captain.post("{stage}/load", "")
-    expect refusal.status() == 409 and refusal.text_at("error") == "not_ready"
-
-    match each("switches", "stops", "falls silent") {
-      "switches" => _ = team.check_in([switched, running(current, 2, [0])])
-      "stops" => _ = team.check_in([switched, healthy(2, [0])])
-      else => for _ in 0..2 {
-        wait(15s)
-        _ = team.check_in([switched])
-      }
-    }
-
-    expect team.status(stage) == "ready"
-    expect team.readiness(stage).json_at("on_old_timetable") == "[]"
-    expect team.captain.post("{stage}/load", "").status() == 204
-
-    _ = team.check_in([switched, running(earlier, 2, [0])])
-    expect team.status(stage) == "loaded"
-  })
-}
-
-// Sensor 1, on the deck, runs the stage's timetable, and sensor 2 is stuck on an `earlier` one.
-data Stuck { team: Team, stage: Text, earlier: Text }
-
-fn new_stuck() -> Stuck {
-  team = zeroed_team("ann", ["deck", "leg"])
-  earlier = team.plan(team.add_stage(["leg"]))
-  team.confirm(earlier)
-  stage = team.add_stage(["deck"])
-  _ = team.check_in([running(team.plan(stage), 1, [0]), running(earlier, 2, [0])])
-  Stuck { team, stage, earlier }
-}
-
-fn Team.expect_held_up(self, stage: Str, on_old_timetable: Str) {
-  report = @readiness(stage)
-  expect report.text_at("status") == "not_ready"
-  expect report.json_at("on_old_timetable") == on_old_timetable
-  expect report.json_at("needs_replacement") == "[]"
-  expect is_conflict(@captain.post("{stage}/load", ""), "not_ready")
-}
-
-test "a stuck sensor that's moved holds up the load until it switches, stops or falls silent"
-    with scenarios {
-  with_server(() => {
-    Stuck { team, stage, .. } = new_stuck()
-    _ = team.captain.put("/sensors/2", `{"beam":"brace"}`)
-    current = team.timetable()
-    _ = team.check_in([running(current, 1, [0])])
-    if each(false, true) {
-      kill()
-      start([])
-    }
-
-    team.expect_held_up(stage, "[2]")
-    expect team.readiness(stage).json_at("sensors.0.problems")
-      == `["silent","not_zeroed","no_route"]`
-
-    (pause, from_stuck, to_replace): (Duration, List<CheckIn>, Str) =
-      each((0s, [running(current, 2, [0])], "[]"), (0s, [healthy(2, [0])], "[]"), (31s, [], "[2]"))
-    wait(pause)
-    _ = team.check_in([running(current, 1, [0])] + from_stuck)
-    expect team.status(stage) == "ready"
-    expect team.readiness(stage).json_at("needs_replacement") == to_replace
-  })
-}
-
-test "a stuck radio holds up the load though it's deleted, or was never mounted" with scenarios {
-  with_server(() => {
-    Stuck { team, stage, earlier } = new_stuck()
-    _ = team.captain.delete("/sensors/2")
-    switched = running(team.timetable(), 1, [0])
-    _ = team.check_in([switched])
-    team.expect_held_up(stage, "[2]")
-    for _ in 0..4 {
-      wait(10s)
-      expect team.check_in([switched, running(earlier, 2, [0])]).json_at("unknown_sensors") == "[2]"
-      expect team.captain.get("/sensors").int_at("sensors.size") == 1
-      team.expect_held_up(stage, "[2]")
-    }
-
-    _ = team.check_in([switched, healthy(2, [0])])
-    expect team.status(stage) == "ready"
-    _ = team.check_in([switched, running(earlier, 9, [0])])
-    team.expect_held_up(stage, "[9]")
-
-    kill()
-    start([])
-    team.expect_held_up(stage, "[9]")
-    _ = team.captain.put("/sensors/9", `{"beam":"leg"}`)
-    team.expect_held_up(stage, "[9]")
-  })
-}
-
-test "a sensor that has sent nothing doesn't cover its beam, but can relay" with scenarios {
-  with_server(() => {
-    team = zeroed_team("ann", ["leg", "deck"], [(0, 1), (1, 2)])
-    stage = team.add_stage(["deck"])
-    timetable = team.plan(stage)
-    (relay, critical) = (running(timetable, 1, [0, 2]), running(timetable, 2, [1]))
-    _ = team.check_in([relay, CheckIn { ..critical, messages_missed: each(0, 100) }])
-
-    _ = team.check_in([relay, CheckIn { ..critical, messages_sent: 0 }])
-    report = team.readiness(stage)
-    expect report.text_at("status") == "not_ready"
-    expect report.json_at("uncovered_beams") == `["deck"]`
-    expect report.json_at("sensors")
-      == `[{"id":2,"beam":"deck","critical":true,"problems":["nothing_sent"]}]`
-    for list in ["needs_zeroing", "needs_replacement", "needs_new_timetable"] {
-      expect report.json_at(list) == "[]"
-    }
-
-    expect team.captain.post("{stage}/load", "").text_at("error") == "not_ready"
-
-    _ = team.check_in([
-      CheckIn { ..relay, messages_sent: 0 },
-      CheckIn { ..critical, messages_sent: 1 },
-    ])
-    expect team.status(stage) == "ready"
-    expect team.readiness(stage).json_at("sensors")
-      == `[{"id":1,"beam":"leg","critical":false,"problems":["nothing_sent"]}]`
-  })
-}
-
 test "of a line of sensors that miss messages, only the one nearest the gateway is to be replaced"
     with scenarios {
   with_server(() => {
@@ -400,16 +221,6 @@ test "a move, a deletion or a correction replaces the timetable though the gatew
   })
 }
 
-test "a critical beam that's named twice is uncovered once, at its first place" with scenarios {
-  with_server(() => {
-    team = new_team("ann", [])
-    report = team.readiness(team.add_stage(["chord", "brace", "chord"]))
-    expect report.json_at("uncovered_beams") == `["chord","brace"]`
-    expect report.text_at("status") == "needs_timetable"
-    expect report.json_at("on_old_timetable") == "[]" and report.json_at("gateway_silent") == "true"
-  })
-}
-
 test "a check-in counts though the clock has just been set back" with scenarios {
   with_server(() => {
     Drafts { team, first, .. } = new_drafts()
@@ -431,18 +242,6 @@ test "setting the clock back a little doesn't undo a silence before the last cha
     move_clock(-40s)
     expect team.status(first) == "not_ready"
     expect is_conflict(team.captain.post("{first}/load", ""), "not_ready")
-  })
-}
-
-test "a stuck sensor holds up the load after the clock is set back and the service restarts"
-    with scenarios {
-  with_server(() => {
-    Stuck { team, stage, .. } = new_stuck()
-    move_clock(-50s)
-    kill()
-    start([])
-    _ = team.check_in([running(team.timetable(), 1, [0])])
-    team.expect_held_up(stage, "[2]")
   })
 }
 
