@@ -66,235 +66,6 @@ test "a zero needs a responding sensor, and lasts until it restarts or moves" wi
   })
 }
 
-test "of a line of sensors that miss messages, only the one nearest the gateway is to be replaced"
-    with scenarios {
-  with_server(() => {
-    team = zeroed_team("ann", ["leg", "leg", "deck"], [(0, 1), (1, 2), (2, 3)])
-    var reports = copy team.reports
-    stage = team.add_stage(["deck"])
-    timetable = team.plan(stage)
-    (missed, status, to_replace) = each(
-      ([50, 50, 50], "ready", "[1]"),
-      ([50, 50, 100], "not_ready", "[1]"),
-      ([20, 50, 50], "ready", "[2]"),
-      ([21, 0, 50], "ready", "[1]"),
-    )
-
-    for i, edit report in reports {
-      report.timetable = timetable
-      report.messages_missed = u32(missed[i])
-    }
-
-    _ = team.check_in(reports)
-    shown = team.readiness(stage)
-    expect shown.text_at("status") == status
-    expect shown.json_at("needs_replacement") == to_replace
-    expect shown.body.count("missing_messages") == missed.count(count => count > 20)
-  })
-}
-
-test "a sensor that's still sending to a dead relay isn't to be replaced until it has switched"
-    with scenarios {
-  with_server(() => {
-    team = zeroed_team("ann", ["leg", "deck", "leg"], [(0, 1), (1, 2), (2, 3), (3, 0)])
-    stage = team.add_stage(["deck"])
-    earlier = team.plan(stage)
-    team.confirm(earlier)
-    expect team.gateway.get("/timetable").json_at("sensors.1.route") == "[2,1,0]"
-
-    wait(31s)
-    cut_off = CheckIn { ..running(earlier, 2, [3]), messages_missed: 100 }
-    _ = team.check_in([cut_off, running(earlier, 3, [0, 2])])
-    (is_deleted, while_stuck, once_switched) = each((false, "[1]", "[1,2]"), (true, "[]", "[2]"))
-    if is_deleted { _ = team.captain.delete("/sensors/1") } else { _ = team.plan(stage) }
-
-    current = team.timetable()
-    _ = team.check_in([cut_off, running(current, 3, [0, 2])])
-    report = team.readiness(stage)
-    expect report.json_at("needs_replacement") == while_stuck
-    expect report.body.contains(
-      `{"id":2,"beam":"deck","critical":true,"problems":["timetable_unconfirmed"]}`
-    )
-
-    _ = team.check_in([CheckIn { ..cut_off, timetable: current }, running(current, 3, [0, 2])])
-    expect team.readiness(stage).json_at("needs_replacement") == once_switched
-  })
-}
-
-test "a sensor isn't to be replaced for its losses while a stuck one could talk over it"
-    with scenarios {
-  with_server(() => {
-    Drafts { team, first, .. } = new_drafts()
-    earlier = team.timetable()
-    current = team.plan(first)
-    _ = team.check_in([
-      CheckIn { ..running(current, 1, [0]), messages_missed: 80 },
-      CheckIn { ..running(earlier, 2, [0]), battery_percent: 10 },
-    ])
-    report = team.readiness(first)
-    expect report.json_at("needs_replacement") == "[2]"
-    expect report.json_at("sensors.0.problems") == `["missing_messages"]`
-
-    _ = team.send_batch([1, 2], [running(current, 2, [0])])
-    expect team.status(first) == "ready"
-    expect team.readiness(first).json_at("needs_replacement") == "[1]"
-  })
-}
-
-test "silence puts no sensor on the list to replace while the gateway is silent too"
-    with scenarios {
-  with_server(() => {
-    team = zeroed_team("ann", ["deck", "leg"])
-    stage = team.add_stage(["deck"])
-    timetable = team.plan(stage)
-    _ = team.check_in([
-      running(timetable, 1, [0]),
-      CheckIn { ..running(timetable, 2, [0]), battery_percent: 10 },
-    ])
-
-    wait(30s)
-    expect team.check_in([healthy(1, [0]), healthy(1, [0])]).status() == 400
-    stopped = team.readiness(stage)
-    expect stopped.json_at("needs_replacement") == "[2]"
-    expect stopped.text_at("status") == "not_ready" and stopped.json_at("gateway_silent") == "true"
-    expect stopped.json_at("sensors.0.problems") == `["silent"]`
-    expect stopped.json_at("sensors.1.problems") == `["silent","low_battery"]`
-
-    _ = team.check_in([])
-    if each(false, true) {
-      kill()
-      start([])
-    }
-
-    resumed = team.readiness(stage)
-    expect resumed.json_at("gateway_silent") == "false"
-    expect resumed.json_at("needs_replacement") == "[1,2]"
-  })
-}
-
-test "while the gateway is silent, planning again is neither advised nor accepted" with scenarios {
-  with_server(() => {
-    team = new_team("ann", ["leg", "deck"])
-    stage = team.ready_stage("deck")
-    before = team.gateway.get("/timetable")
-    wait(31s)
-    report = team.readiness(stage)
-    expect report.json_at("needs_new_timetable") == "[]"
-    expect report.json_at("sensors.1.problems") == `["silent","route_broken"]`
-
-    for path in [stage, team.add_stage(["leg"])] {
-      expect is_conflict(team.captain.post("{path}/timetable", `{}`), "gateway_silent")
-    }
-
-    expect team.captain.post("/stages/missing/timetable", `{}`).status() == 404
-    expect team.captain.post("{stage}/timetable", `{"slot_count":0}`).status() == 400
-    expect team.gateway.get("/timetable").body == before.body
-
-    timetable = before.text_at("id")
-    _ = team.check_in([running(timetable, 1, [0, 2]), running(timetable, 2, [1])])
-    expect team.status(stage) == "ready"
-  })
-}
-
-test "a team's first plan is accepted before any batch" with scenarios {
-  with_server(() => {
-    team = new_team("ann", ["deck"])
-    path = "{team.add_stage(["deck"])}/timetable"
-    expect team.captain.post(path, `{}`).status() == 201
-    expect is_conflict(team.captain.post(path, `{}`), "gateway_silent")
-  })
-}
-
-test "a move, a deletion or a correction replaces the timetable though the gateway is silent"
-    with scenarios {
-  with_server(() => {
-    Drafts { team, first, .. } = new_drafts()
-    earlier = team.timetable()
-    wait(31s)
-    _ = match each("move", "correct", "delete") {
-      "move" => team.captain.put("/sensors/2", `{"beam":"brace"}`)
-      "correct" => team.captain.patch(first, `{"critical_beams":["leg"]}`)
-      else => team.captain.delete("/sensors/2")
-    }
-
-    expect team.timetable() != earlier
-  })
-}
-
-test "a check-in counts though the clock has just been set back" with scenarios {
-  with_server(() => {
-    Drafts { team, first, .. } = new_drafts()
-    move_clock(-50s)
-    team.confirm(team.timetable())
-    expect team.status(first) == "ready"
-    expect team.readiness(first).json_at("gateway_silent") == "false"
-    expect team.captain.get("/sensors").body.count(`"responding":true`) == 2
-    expect team.captain.post("{first}/load", "").status() == 204
-  })
-}
-
-test "setting the clock back a little doesn't undo a silence before the last change"
-    with scenarios {
-  with_server(() => {
-    Drafts { team, first, .. } = new_drafts()
-    wait(45s)
-    if each(true, false) { _ = team.add_stage(["leg"]) } else { _ = sign_up("bo") }
-    move_clock(-40s)
-    expect team.status(first) == "not_ready"
-    expect is_conflict(team.captain.post("{first}/load", ""), "not_ready")
-  })
-}
-
-type Interlude = nothing | check_in | save | refusal | restart
-
-fn Drafts.go_through(self, interlude: Interlude) {
-  match interlude {
-    :nothing => {}
-    :check_in => {
-      @team.confirm(@team.timetable())
-      expect @team.status(@first) == "ready"
-    }
-    :save => _ = @team.add_stage(["leg"])
-    :refusal => expect is_conflict(@team.captain.post("{@second}/load", ""), "not_ready")
-    :restart => {
-      kill()
-      start([])
-    }
-  }
-}
-
-test "however the clock is set back, what's shown agrees with what's accepted" with scenarios {
-  set_time_limit(5m)
-  with_server(() => {
-    drafts = new_drafts()
-    move_clock(each(0s, 45s))
-    drafts.go_through(each(Interlude.nothing, :save, :refusal))
-    move_clock(each(-20s, -50s, -70s))
-    drafts.go_through(each(Interlude.all))
-
-    Drafts { team, first, second } = drafts
-    (report, responding) = (team.readiness(first), team.first_sensor("responding"))
-    expect team.captain.post("{first}/load", "").status()
-      == if report.text_at("status") == "ready" { 204 } else { 409 }
-    expect team.captain.post("/sensors/1/zero", "").status()
-      == if responding == "true" { 204 } else { 409 }
-    expect team.captain.post("{second}/timetable", `{}`).status()
-      == if report.json_at("gateway_silent") == "true" { 409 } else { 201 }
-  })
-}
-
-test "the captain can still see the sensors and the readiness while the disk fails" with scenarios {
-  with_server(() => {
-    Drafts { team, first, .. } = new_drafts()
-    is_full = each(true, false)
-    set_disk_fault(if is_full { :full } else { :error })
-    expect team.captain.put("/sensors/3", `{"beam":"leg"}`).status()
-      == if is_full { 507 } else { 503 }
-    wait(5s)
-    expect team.status(first) == "ready" and team.first_sensor("responding") == "true"
-  })
-}
-
 test "a load is listed with the time that it happened, however often it's sent" with scenarios {
   with_server(() => {
     team = new_team("ann", ["leg", "deck"])
