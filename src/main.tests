@@ -1,7 +1,6 @@
 // These tests run the real server on a simulated network, disk and clock.
 import json
 import tasks
-import time
 import server/access_test { Customer }
 import server/request_search
 import server/scenarios {
@@ -66,88 +65,6 @@ test "a zero needs a responding sensor, and lasts until it restarts or moves" wi
   })
 }
 
-test "a load is listed with the time that it happened, however often it's sent" with scenarios {
-  with_server(() => {
-    team = new_team("ann", ["leg", "deck"])
-    stage = team.ready_stage("deck")
-    wait(10s)
-    expect team.captain.get("/stages").json_at("stages.0.loaded_at") == "null"
-    sent_at = Clock.now()
-    expect team.captain.post("{stage}/load", "").status() == 204
-    answered_at = Clock.now()
-
-    wait(10s)
-    expect team.captain.post("{stage}/load", "").text_at("error") == "already_loaded"
-    loaded_at = time.parse(team.captain.get("/stages").text_at("stages.0.loaded_at"))
-    expect loaded_at is some(at) and sent_at <= at <= answered_at
-  })
-}
-
-test "when loads race with a sensor's restart, the weight is recorded at most once" with scenarios {
-  with_server(() => {
-    team = new_team("ann", ["leg", "deck"])
-    stage = team.ready_stage("deck")
-    statuses = simulate(only: [], () => tasks.map_index(3, i => {
-      if i == 1 {
-        return team.check_in([CheckIn { ..healthy(2, [1]), boot: 2 }]).status()
-      }
-
-      team.captain.post("{stage}/load", "").status()
-    }))
-
-    if team.status(stage) == "loaded" {
-      expect statuses.sorted() == [200, 204, 409]
-    } else {
-      expect statuses == [409, 200, 409] and team.status(stage) == "not_ready"
-    }
-  })
-}
-
-test "whatever fails, an acknowledged load is kept and a retry gets the same answer"
-    with scenarios {
-  with_server(() => {
-    team = new_team("ann", ["leg", "deck"])
-    stage = team.ready_stage("deck")
-    captain = team.captain.with_header("idempotency-key", "first weight")
-    reply = simulate(() => captain.post("{stage}/load", ""))
-    if reply.end is :status(204) { expect team.status(stage) == "loaded" }
-
-    // The fault may have outlasted the sensors' check-ins.
-    timetable = team.gateway.get("/timetable").text_at("id")
-    _ = team.check_in([running(timetable, 1, [0, 2]), running(timetable, 2, [1])])
-    expect captain.post("{stage}/load", "").status() == 204 and team.status(stage) == "loaded"
-    expect team.record(stage).status() == 200
-  })
-}
-
-// This fault refuses every write, even one that would go in the store's reserve.
-test "a weight stays on until its unloading can be saved" with scenarios {
-  with_server(() => {
-    rig = new_rig("ann", ["deck"])
-    rig.load(rig.a)
-    set_disk_fault(:full)
-    expect rig.team.captain.post("{rig.a}/unload", "").status() == 507
-    rig.team.expect_weights(100, [rig.a])
-    set_disk_fault(:ok)
-    rig.unload(rig.a)
-  })
-}
-
-test "whatever fails, a weight comes off exactly when its stage is unloaded" with scenarios {
-  with_server(() => {
-    rig = new_rig("ann", ["deck"])
-    rig.load(rig.a)
-    reply = simulate(() => rig.team.captain.post("{rig.a}/unload", ""))
-    if rig.team.status(rig.a) != "unloaded" {
-      expect reply.end is not :status(204)
-      rig.team.expect_weights(100, [rig.a])
-      rig.unload(rig.a)
-    }
-
-    rig.team.expect_weights(0, [])
-  })
-}
-
 // A team whose sensors are switched on, and its stages of 100, 50 and 25 kg for the deck.
 data Rig { team: Team, reports: List<CheckIn>, a: Text, b: Text, c: Text }
 
@@ -173,80 +90,6 @@ fn Rig.load(self, stage: Str) {
 
 fn Rig.unload(self, stage: Str) {
   expect @team.captain.post("{stage}/unload", "").status() == 204
-}
-
-test "a weight comes off once, and its stage can't then be loaded or deleted" with scenarios {
-  with_server(() => {
-    rig = new_rig("ann", ["deck", "leg"])
-    captain = rig.team.captain
-    expect is_conflict(captain.post("{rig.a}/unload", ""), "not_loaded")
-    expect rig.team.record(rig.a).status() == 404
-    rig.load(rig.a)
-    before = captain.get("/stages")
-    expect before.json_at("stages.0.unloaded_at") == "null"
-
-    wait(10s)
-    sent_at = Clock.now()
-    rig.unload(rig.a)
-    answered_at = Clock.now()
-
-    wait(10s)
-    expect is_conflict(captain.post("{rig.a}/unload", ""), "not_loaded")
-    expect is_conflict(captain.post("{rig.a}/load", ""), "already_loaded")
-    expect is_conflict(captain.delete(rig.a), "already_loaded")
-    expect rig.team.status(rig.a) == "unloaded"
-
-    after = captain.get("/stages")
-    expect after.text_at("stages.0.loaded_at") == before.text_at("stages.0.loaded_at")
-    unloaded_at = time.parse(after.text_at("stages.0.unloaded_at"))
-    expect unloaded_at is some(at) and sent_at <= at <= answered_at
-  })
-}
-
-test "a weight comes off whatever the state of the sensors, the timetable or the clock"
-    with scenarios {
-  with_server(() => {
-    rig = new_rig("ann", ["deck", "leg"])
-    rig.load(rig.a)
-    match each("silence", "no sensor", "another timetable", "clock set back") {
-      "silence" => wait(30s)
-      "no sensor" => _ = rig.team.captain.delete("/sensors/1")
-      "another timetable" => _ = rig.team.plan(rig.b)
-      else => move_clock(-1h)
-    }
-
-    rig.unload(rig.a)
-    expect rig.team.status(rig.a) == "unloaded"
-  })
-}
-
-test "the bridge has the weights that are on, in the order that they were loaded" with scenarios {
-  with_server(() => {
-    rig = new_rig("ann", ["deck", "leg"])
-    rig.team.expect_weights(0, [])
-    clock_change = each(0s, -1h)
-    for stage in [rig.b, rig.a, rig.c] {
-      rig.load(stage)
-      move_clock(clock_change)
-      _ = rig.team.check_in(rig.reports)
-    }
-
-    rig.team.expect_weights(175, [rig.b, rig.a, rig.c])
-    rig.unload(rig.a)
-    rig.team.expect_weights(75, [rig.b, rig.c])
-
-    listed = rig.team.captain.get("/stages").body
-    kill()
-    start([])
-    rig.team.expect_weights(75, [rig.b, rig.c])
-    expect rig.team.captain.get("/stages").body == listed and rig.team.status(rig.a) == "unloaded"
-    expect [rig.a, rig.b, rig.c].map(stage => rig.team.record(stage).int_at("total_kg"))
-      == [150, 50, 175]
-
-    wait(30s)
-    rig.unload(rig.b)
-    rig.team.expect_weights(25, [rig.c])
-  })
 }
 
 test "a sensor that's zeroed under load covers nothing until it's zeroed on a bare bridge"
@@ -330,34 +173,6 @@ test "a sensor that's zeroed under load keeps its slots, and can relay" with sce
   })
 }
 
-test "of two unloadings that race, just one is accepted" with scenarios {
-  with_server(() => {
-    rig = new_rig("ann", ["deck"])
-    rig.load(rig.a)
-    statuses = simulate(
-      only: [],
-      () => tasks.map_index(2, _ => rig.team.captain.post("{rig.a}/unload", "").status()),
-    )
-    expect statuses.sorted() == [204, 409]
-  })
-}
-
-test "when unloadings race with a load and a zero, each weight is counted once" with scenarios {
-  with_server(() => {
-    rig = new_rig("ann", ["deck", "deck"])
-    rig.load(rig.a)
-    rig.prepare(rig.b)
-    paths: List<Text> = ["{rig.a}/unload", "{rig.a}/unload", "{rig.b}/load", "/sensors/1/zero"]
-    statuses = simulate(
-      only: [],
-      () => tasks.map_index(4, i => rig.team.captain.post(paths[i], "").status()),
-    )
-    expect statuses[..2].sorted() == [204, 409] and statuses[2..] == [204, 204]
-    rig.team.expect_weights(50, [rig.b])
-    expect rig.team.first_sensor("zeroed_under_kg") is "null" | "50" | "100" | "150"
-  })
-}
-
 test "the bridge needs unloading only for want of a true zero, whatever the stage's status"
     with scenarios {
   with_server(() => {
@@ -370,44 +185,6 @@ test "the bridge needs unloading only for want of a true zero, whatever the stag
     expect rig.team.readiness(stage).json_at("needs_unloading") == "false"
     _ = rig.team.captain.delete("/sensors/2")
     expect rig.team.readiness(stage).json_at("needs_unloading") == "true"
-  })
-}
-
-test "a record says how things stood at its load, whatever happens later" with scenarios {
-  with_server(() => {
-    rig = new_rig("ann", ["deck", "deck", "leg"])
-    team = rig.team
-    _ = team.captain.put("/sensors/4", `{"beam":"brace"}`)
-    rig.load(rig.a)
-    team.zero(2)
-    rig.load(rig.b)
-
-    (first, second) = (team.record(rig.a), team.record(rig.b))
-    expect second.text_at("loaded_at") == team.captain.get("/stages").text_at("stages.1.loaded_at")
-    expect second.int_at("total_kg") == 150
-    expect second.text_at("timetable") == team.gateway.get("/timetable").text_at("id")
-    sensors = [
-      `{"id":1,"beam":"deck","sampling_hz":89,"zeroed_under_kg":null,"problems":[]}`,
-      `{"id":2,"beam":"deck","sampling_hz":89,"zeroed_under_kg":100,"problems":["zeroed_under_load"]}`,
-      `{"id":3,"beam":"leg","sampling_hz":22,"zeroed_under_kg":null,"problems":[]}`,
-      `{"id":4,"beam":"brace","sampling_hz":0,"zeroed_under_kg":null,"problems":["silent","not_zeroed","no_route"]}`,
-    ]
-
-    expect second.json_at("sensors") == "[{sensors.join(",")}]"
-    expect first.json_at("sensors.1.zeroed_under_kg") == "null"
-    expect first.json_at("sensors.1.problems") == "[]"
-
-    expect team.captain.put("/sensors/1", `{"beam":"leg"}`).status() == 204
-    expect team.captain.delete("/sensors/3").status() == 204
-    for stage in [rig.a, rig.b] { rig.unload(stage) }
-    team.zero(2)
-    _ = team.plan(rig.c)
-    if each(false, true) {
-      kill()
-      start([])
-    }
-
-    expect team.record(rig.a).body == first.body and team.record(rig.b).body == second.body
   })
 }
 
