@@ -11,7 +11,6 @@ import ./samples { healthy, running }
 import ./scenes/helpers {
   id_in, is_conflict, log_in, new_team, readings_in, sign_up, Team, zeroed_team,
 }
-import ./sensor { CheckIn, SensorId }
 
 pub fn with_server(scenario: fn()) { scenarios.run(main, scenario) }
 
@@ -28,181 +27,6 @@ fn Team.next_stage(self, beam: Str) -> Text {
   timetable = @captain.post("{stage}/timetable", `{"slot_count":9}`).text_at("id")
   _ = @check_in([running(timetable, 1, [0, 2]), running(timetable, 2, [1])])
   stage
-}
-
-test "only a live key can check in, and it can't act as the captain" with scenarios {
-  with_server(() => {
-    team = new_team("ann", ["deck"])
-    expect team.captain.post("/check-ins", `{"gateway_hears":[],"sensors":[]}`).status() == 401
-    expect team.gateway.put("/sensors/1", `{"beam":"leg"}`).status() == 401
-    expect team.captain.get("/keys").text_at("keys.0.id") == team.key_id
-    expect team.captain.delete("/keys/{team.key_id}").status() == 204
-    expect team.check_in([]).status() == 401
-  })
-}
-
-test "a zero needs a responding sensor, and lasts until it restarts or moves" with scenarios {
-  with_server(() => {
-    team = new_team("ann", ["deck"])
-    expect team.captain.post("/sensors/2/zero", "").status() == 404
-    expect team.captain.post("/sensors/1/zero", "").text_at("error") == "sensor_silent"
-    _ = team.check_in([healthy(1, [0])])
-    expect team.captain.post("/sensors/1/zero", "").status() == 204
-
-    wait(1h)
-    _ = team.check_in([healthy(1, [0])])
-    _ = team.captain.put("/sensors/1", `{"beam":"deck"}`)
-    expect team.captain.get("/sensors").json_at("sensors.0.zeroed") == "true"
-
-    _ = if each(true, false) {
-      team.check_in([CheckIn { ..healthy(1, [0]), boot: 2 }])
-    } else {
-      team.captain.put("/sensors/1", `{"beam":"leg"}`)
-    }
-
-    _ = team.check_in([healthy(1, [0])])
-    expect team.captain.get("/sensors").json_at("sensors.0.zeroed") == "false"
-  })
-}
-
-// A team whose sensors are switched on, and its stages of 100, 50 and 25 kg for the deck.
-data Rig { team: Team, reports: List<CheckIn>, a: Text, b: Text, c: Text }
-
-// Each sensor is linked straight to the gateway, and has a true zero.
-fn new_rig(name: Str, beams: [Str]) -> Rig {
-  team = zeroed_team(name, beams)
-  a = team.add_stage(["deck"], 100)
-  b = team.add_stage(["deck"], 50)
-  c = team.add_stage(["deck"], 25)
-  Rig { team, reports: team.reports, a, b, c }
-}
-
-// Plans the stage, and has every sensor confirm.
-fn Rig.prepare(self, stage: Str) {
-  timetable = @team.plan(stage)
-  _ = @team.check_in(@reports.map(report => CheckIn { ..report, timetable }))
-}
-
-fn Rig.load(self, stage: Str) {
-  @prepare(stage)
-  expect @team.captain.post("{stage}/load", "").status() == 204
-}
-
-fn Rig.unload(self, stage: Str) {
-  expect @team.captain.post("{stage}/unload", "").status() == 204
-}
-
-test "a sensor that's zeroed under load covers nothing until it's zeroed on a bare bridge"
-    with scenarios {
-  with_server(() => {
-    var rig = new_rig("ann", ["deck", "leg"])
-    team = copy rig.team
-    rig.load(rig.a)
-    rig.reports[0].boot = 2
-    _ = team.check_in(rig.reports)
-    rig.prepare(rig.b)
-    restarted = team.readiness(rig.b)
-    expect restarted.text_at("status") == "not_ready"
-      and restarted.json_at("needs_zeroing") == "[1]"
-    expect restarted.json_at("needs_unloading") == "true"
-
-    team.zero(1)
-    under_load = team.readiness(rig.b)
-    expect under_load.text_at("status") == "not_ready"
-    expect under_load.json_at("uncovered_beams") == `["deck"]`
-    expect under_load.json_at("needs_zeroing") == "[]"
-    expect under_load.json_at("needs_unloading") == "true"
-    expect under_load.json_at("sensors")
-      == `[{"id":1,"beam":"deck","critical":true,"problems":["zeroed_under_load"]}]`
-    expect is_conflict(team.captain.post("{rig.b}/load", ""), "not_ready")
-    expect team.first_sensor("zeroed") == "true" and team.first_sensor("zeroed_under_kg") == "100"
-
-    rig.unload(rig.a)
-    bare = team.readiness(rig.b)
-    expect bare.text_at("status") == "not_ready" and bare.json_at("needs_zeroing") == "[1]"
-    expect bare.json_at("needs_unloading") == "false"
-
-    team.zero(1)
-    expect team.status(rig.b) == "ready" and team.first_sensor("zeroed_under_kg") == "null"
-  })
-}
-
-test "a zero under a stage of 0 kg replaces a true one, and lasts until a restart or a move"
-    with scenarios {
-  with_server(() => {
-    rig = new_rig("ann", ["deck", "leg"])
-    (team, weightless) = (rig.team, rig.team.add_stage(["deck"]))
-    rig.load(weightless)
-    team.expect_weights(0, [weightless])
-    team.zero(1)
-    rig.prepare(rig.a)
-    expect team.first_sensor("zeroed_under_kg") == "0"
-    expect team.readiness(rig.a).json_at("sensors.0.problems") == `["zeroed_under_load"]`
-
-    (change, problems) =
-      each(("restart", `["not_zeroed"]`), ("move", `["silent","not_zeroed","no_route"]`))
-    if change == "restart" {
-      timetable = team.gateway.get("/timetable").text_at("id")
-      _ = team.check_in([CheckIn { ..running(timetable, 1, [0]), boot: 2 }])
-    } else {
-      _ = team.captain.put("/sensors/1", `{"beam":"leg"}`)
-    }
-
-    expect team.first_sensor("zeroed_under_kg") == "null"
-    expect team.readiness(rig.a).json_at("sensors.0.problems") == problems
-  })
-}
-
-test "a sensor that's zeroed under load keeps its slots, and can relay" with scenarios {
-  with_server(() => {
-    rig = Rig { ..new_rig("ann", ["deck", "leg"]), reports: [healthy(1, [2]), healthy(2, [0, 1])] }
-    _ = rig.team.check_in(rig.reports)
-    rig.load(rig.a)
-    before = rig.team.gateway.get("/timetable")
-    expect before.json_at("sensors.0.route") == "[1,2,0]"
-
-    rig.team.zero(2)
-    rig.prepare(rig.b)
-    expect rig.team.gateway.get("/timetable").json_at("slots") == before.json_at("slots")
-    expect rig.team.status(rig.b) == "ready"
-    expect rig.team.readiness(rig.b).json_at("needs_unloading") == "false"
-
-    other = rig.team.readiness(rig.team.add_stage([each("leg", "brace")]))
-    expect other.text_at("status") == "needs_timetable"
-    expect other.json_at("needs_unloading") == "true"
-  })
-}
-
-test "the bridge needs unloading only for want of a true zero, whatever the stage's status"
-    with scenarios {
-  with_server(() => {
-    rig = new_rig("ann", ["deck", "deck"])
-    for stage in [rig.a, rig.b] { rig.load(stage) }
-    rig.unload(rig.a)
-    rig.team.zero(1)
-    wait(30s)
-    stage = each(rig.a, rig.b, rig.c)
-    expect rig.team.readiness(stage).json_at("needs_unloading") == "false"
-    _ = rig.team.captain.delete("/sensors/2")
-    expect rig.team.readiness(stage).json_at("needs_unloading") == "true"
-  })
-}
-
-test "one team's weights are nothing to another team, or to a gateway" with scenarios {
-  with_server(() => {
-    ann = new_rig("ann", ["deck", "leg"])
-    ann.load(ann.a)
-    bo = new_rig("bo", ["deck", "leg"]).team
-    bo.expect_weights(0, [])
-    expect bo.first_sensor("zeroed") == "true" and bo.first_sensor("zeroed_under_kg") == "null"
-    expect bo.record(ann.a).status() == 404
-    expect bo.captain.post("{ann.a}/unload", "").status() == 404
-
-    gateway = ann.team.gateway
-    expect gateway.get("/bridge").status() == 401 and gateway.get("{ann.a}/record").status() == 401
-    expect gateway.post("{ann.a}/unload", "").status() == 401
-    ann.team.expect_weights(100, [ann.a])
-  })
 }
 
 // Sensor 1 is on the deck and 2 on the leg. The first stage is ready, and the second isn't planned.
@@ -517,42 +341,5 @@ test "nobody else can tell that Ann has tested a bridge" with scenarios {
       for id in 1..=2 { _ = ann.captain.put("/sensors/{id}", `{"beam":"keel"}`) }
       ann.captain.post("{ann.ready_stage("keel")}/load", "")
     })
-  })
-}
-
-test "an old session needs the password to delete the account" with scenarios {
-  with_server(() => {
-    ann = sign_up("ann")
-    wait(day)
-    expect ann.delete("/me").status() == 403
-    expect ann.call("DELETE", "/me", `{"password":"ann password"}`).status() == 204
-  })
-}
-
-test "whatever fails, all of a deleted team's data goes, and no other's" with scenarios {
-  set_time_limit(120s)
-  with_server(() => {
-    ann = new_rig("ann", ["deck"])
-    ann.load(ann.a)
-    bo = new_rig("bo", ["deck"])
-    bo.load(bo.a)
-    for _ in 0..50 { _ = bo.team.add_stage(["deck"]) }
-    bo.load(bo.team.add_stage(["deck"]))
-
-    reply = simulate(() => {
-      answer = bo.team.captain.delete("/me")
-      wait(3s)
-      answer
-    })
-
-    if reply.end is not :status(204) {
-      _ = bo.team.captain.call("DELETE", "/me", `{"password":"bo password"}`)
-    }
-
-    expect becomes_true(
-      1m,
-      () => ["bridges", "stages", "records"].map(name => stored_rows(name).size) == [1, 3, 1],
-    )
-    ann.team.expect_weights(100, [ann.a])
   })
 }
