@@ -107,6 +107,23 @@ test "new beams for the timetable's own stage take a new timetable, which has to
   })
 }
 
+test "the same beams in another order take a new timetable too" {
+  with_server(() => {
+    team = zeroed_team("ann", ["deck", "leg"])
+    stage = team.add_stage(["deck", "leg"])
+    team.prepare(stage)
+    before = team.gateway.get("/timetable")
+    expect team.status(stage) == "ready"
+
+    _ = team.correct(stage, `{"critical_beams":["leg","deck"]}`)
+    after = team.gateway.get("/timetable")
+    expect after.text_at("id") != before.text_at("id")
+    expect after.json_at("slots") == before.json_at("slots")
+    expect team.status(stage) == "not_ready"
+    expect team.readiness(stage).json_at("on_old_timetable") == "[1,2]"
+  })
+}
+
 test "a correction that repeats the stage's beams keeps its timetable" {
   with_server(() => {
     team = zeroed_team("ann", ["deck", "leg"])

@@ -3,7 +3,7 @@ import server/scenarios
 import ../main { with_server }
 import ../samples { healthy }
 import ../sensor { CheckIn }
-import ./helpers { is_conflict, Link, new_team, readings_in, relayed, restart }
+import ./helpers { is_conflict, Link, new_team, readings_in, relayed, restart, zeroed_team }
 
 with scenarios
 
@@ -130,5 +130,20 @@ test "planning again goes around a relay that passes nothing on" {
     _ = team.check_in(reports.map(report => CheckIn { ..report, timetable }))
     expect team.readiness(stage).json_at("needs_new_timetable") == "[]"
     expect team.status(stage) == "ready"
+  })
+}
+
+test "a frame has up to 1,000 slots, each of 1 to 60,000 ms" {
+  with_server(() => {
+    team = zeroed_team("ann", ["deck", "leg"])
+    stage = team.add_stage(["deck"])
+    longest = team.try_plan(stage, `{"slot_count":1000,"slot_ms":60000}`)
+    expect longest.status() == 201 and longest.int_at("frame_ms") == 60_000_000
+    expect readings_in(longest) == [800, 200]
+
+    for bad in [`{"slot_count":1001}`, `{"slot_ms":0}`, `{"slot_ms":60001}`] {
+      expect team.try_plan(stage, bad).status() == 400
+      expect team.gateway.get("/timetable").body == longest.body
+    }
   })
 }

@@ -90,3 +90,22 @@ test "a critical beam that's named twice is uncovered once, at its first place" 
     expect report.json_at("on_old_timetable") == "[]" and report.json_at("gateway_silent") == "true"
   })
 }
+
+test "a sensor that's deleted and mounted again starts afresh, though its boot is the same" {
+  with_server(() => {
+    team = zeroed_team("ann", ["deck", "leg"])
+    stage = team.add_ready_stage()
+    expect team.status(stage) == "ready"
+    team.unmount(1)
+    team.mount(1, "deck")
+    team.confirm(team.timetable())
+
+    report = team.readiness(stage)
+    expect report.json_at("sensors.0")
+      == `{"id":1,"beam":"deck","critical":true,"problems":["not_zeroed","no_route"]}`
+    expect report.json_at("sensors.1")
+      == `{"id":2,"beam":"leg","critical":false,"problems":["no_slots"]}`
+    expect report.json_at("needs_zeroing") == "[1]"
+    expect report.json_at("needs_new_timetable") == "[1,2]"
+  })
+}

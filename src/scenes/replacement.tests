@@ -1,7 +1,7 @@
 // Which sensors are blamed for missed messages. silent_gateway.tests has those blamed for silence.
 import server/scenarios { wait }
 import ../main { with_server }
-import ../samples { running }
+import ../samples { healthy, running }
 import ../sensor { CheckIn }
 import ./helpers { zeroed_team }
 
@@ -77,5 +77,21 @@ test "a sensor isn't to be replaced for its losses while a stuck one could talk 
     _ = team.send_batch([1, 2], [running(current, 2, [0])])
     expect team.status(stage) == "ready"
     expect team.readiness(stage).json_at("needs_replacement") == "[1]"
+  })
+}
+
+test "before the first plan, a radio that names any timetable excuses another's losses" {
+  with_server(() => {
+    team = zeroed_team("ann", ["deck", "leg"])
+    stage = team.add_stage(["deck"])
+    lossy = CheckIn { ..healthy(1, [0]), messages_missed: 21 }
+    _ = team.check_in([lossy, running("stale", 2, [0])])
+    stuck = team.readiness(stage)
+    expect stuck.text_at("status") == "needs_timetable"
+    expect stuck.json_at("on_old_timetable") == "[2]" and stuck.json_at("needs_replacement") == "[]"
+
+    _ = team.send_batch([1, 2], [healthy(2, [0])])
+    idle = team.readiness(stage)
+    expect idle.json_at("on_old_timetable") == "[]" and idle.json_at("needs_replacement") == "[1]"
   })
 }

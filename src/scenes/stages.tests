@@ -1,7 +1,7 @@
 // Adding, listing and deleting stages.
-import server/scenarios
+import server/scenarios { Reply }
 import ../main { with_server }
-import ./helpers { new_team, sign_up }
+import ./helpers { id_in, new_team, sign_up }
 
 with scenarios
 
@@ -35,5 +35,26 @@ test "a stage weighs a whole number of kilograms up to 10,000, or 0 if none is g
     expect ann.post("/stages", opening + `}`).int_at("weight_kg") == 0
     listed = ann.get("/stages")
     expect listed.int_at("stages.size") == 2 and listed.int_at("stages.0.weight_kg") == 10_000
+  })
+}
+
+fn ids_in(page: Reply) -> List<Text> {
+  List.filled_by(page.int_at("stages.size"), i => page.text_at("stages.{i}.id"))
+}
+
+test "stages are listed 50 at a time, or up to 200 if the captain asks" {
+  with_server(() => {
+    team = new_team("ann", [])
+    ids = List.filled_by(51, _ => id_in(team.add_stage(["deck"])))
+    first = team.captain.get("/stages")
+    expect ids_in(first) == ids[..50]
+
+    last = team.captain.get("/stages?from={first.text_at("next")}")
+    expect ids_in(last) == ids[50..] and last.json_at("next") == "null"
+
+    expect ids_in(team.captain.get("/stages?limit=200")) == ids
+    for limit in [0, 201] {
+      expect team.captain.get("/stages?limit={limit}").status() == 400
+    }
   })
 }

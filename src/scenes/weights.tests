@@ -2,6 +2,7 @@
 import tasks
 import server/scenarios { move_clock, wait }
 import ../main { with_server }
+import ../samples { running }
 import ./helpers { restart, zeroed_team }
 
 with scenarios
@@ -82,5 +83,27 @@ test "a record says how things stood at its load, whatever happens later" {
     if each(false, true) { restart() }
 
     expect team.record(a).body == first.body and team.record(b).body == second.body
+  })
+}
+
+test "a record has a silent sensor's rate, and outlasts planning its stage again" {
+  with_server(() => {
+    team = zeroed_team("ann", ["deck", "leg"])
+    stage = team.add_ready_stage()
+    expect team.status(stage) == "ready"
+    wait(31s)
+    _ = team.send_batch([1, 2], [running(team.timetable(), 1, [0])])
+    team.load(stage)
+    record = team.record(stage)
+    expect record.json_at("sensors.0")
+      == `{"id":1,"beam":"deck","sampling_hz":160,"zeroed_under_kg":null,"problems":[]}`
+    expect record.json_at("sensors.1")
+      == `{"id":2,"beam":"leg","sampling_hz":40,"zeroed_under_kg":null,"problems":["silent"]}`
+
+    again = team.try_plan(stage)
+    expect again.status() == 201
+    expect again.json_at("sensors")
+      == `[{"id":1,"route":[1,0],"readings_per_frame":200,"sampling_hz":200}]`
+    expect team.status(stage) == "loaded" and team.record(stage).body == record.body
   })
 }
