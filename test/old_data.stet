@@ -4,20 +4,11 @@
 import exec
 import io
 import json
-import settings
 import web
-import ./launch { start }
+import ./launch { sign_in, start }
 
 const journal: [u8] = embed "before_weights.journal"
 
-fn log_in(url: Url, name: Str) -> web.Client {
-  var captain = web.Client { site: web.site(url) }
-  login = json.object().put("name", name).put("password", "{name} password").finish()
-  captain.auth = web.bearer_from_secret(captain.post_json<Session>("/login", login).token, url)
-  captain
-}
-
-data Session is json.Json { token: Text }
 data Stage { id: Text, weight_kg: Int, unloaded_at: Moment? }
 data Stages is json.Json { stages: List<Stage> }
 data Sensor { zeroed: Bool, zeroed_under_kg: Int? }
@@ -31,13 +22,12 @@ fn expect_on(captain: web.Client, stages: [Text]) {
 }
 
 fn main() {
-  url = settings.url("URL") else panic("URL isn't set")
   io.make_folders("data")
   io.save("data/state.0", "\n{"-".repeat(62)}\n")  // the spare journal, as the store left it
   io.save("data/state.1", journal)
   server = start()
 
-  ann = log_in(url, "ann")
+  ann = sign_in("/login", "ann")
   [stage] = ann.get_json<Stages>("/stages").stages else panic("Ann should have one stage")
   if stage.weight_kg != 0 or stage.unloaded_at is not none { panic("the stage is misread") }
   expect_on(ann, [stage.id])
@@ -53,7 +43,7 @@ fn main() {
   _ = ann.request("/stages/{stage.id}/unload", web.Request { method: "POST" })
   expect_on(ann, [])
 
-  bo = log_in(url, "bo")
+  bo = sign_in("/login", "bo")
   expect_on(bo, bo.get_json<Stages>("/stages").stages.map(listed => listed.id).reversed())
   _ = exec.stop(server, :term, 10s)
 }

@@ -1,17 +1,12 @@
 // Runs the largest bridges through the built server, from mounting the sensors to unloading, and
-// kills it after each one. PROGRAM is the server's path, and URL is where it will listen.
+// kills it after each one.
 import error
 import exec
 import json { Json }
-import settings
 import unix
 import web
-import ./launch { start }
+import ./launch { Batch, CheckIn, start, Team }
 
-data Login is Json { name: Text, password: Text }
-data Joined is Json { token: Text }
-
-data NewKey is Json { key: Text }
 data Saved is Json { id: Text }
 data Readiness is Json { status: Text }
 data Weights is Json { stages: List<Text> }
@@ -39,16 +34,6 @@ fn Layout.neighbors(self, radio: Int) -> List<Int> {
 // The longest name that's allowed.
 fn beam_of(sensor: Int) -> Text { sensor.zero_pad(64) }
 
-data CheckIn is Json {
-  id: Int,
-  hears: List<Int>,
-  timetable: Text?,
-  boot: Int = 1,
-  battery_percent: Int = 90,
-  messages_sent: Int = 100,
-  messages_missed: Int = 0,
-}
-
 fn check_in(gateway: web.Client, layout: Layout, timetable: Text?) {
   reports = List.filled_by(last_sensor, i => CheckIn {
     id: i + 1,
@@ -56,7 +41,7 @@ fn check_in(gateway: web.Client, layout: Layout, timetable: Text?) {
     timetable,
   })
 
-  batch = json.object().put("gateway_hears", layout.neighbors(0)).put("sensors", reports).finish()
+  batch = json.encode(Batch { gateway_hears: layout.neighbors(0), sensors: reports })
   _ = timed("check-ins", () => gateway.post("/check-ins", :json(batch)))
 }
 
@@ -77,25 +62,15 @@ fn correct(captain: web.Client, stage: Str, correction: Str) {
 }
 
 fn main() {
-  url = settings.url("URL") else panic("URL isn't set")
   var server = start()
   for layout in Layout.all {
     Console.print(layout.name)
-    var captain = web.Client { site: web.site(url) }
-    login = Login { name: layout.name, password: "a long password" }
-    captain.auth =
-      web.bearer_from_secret(captain.post_json<Joined>("/join", json.encode(login)).token, url)
-    key = captain.post_json<NewKey>("/keys", `{"label":"gateway"}`).key
-    gateway = web.Client { site: web.site(url), auth: web.bearer_from_secret(copy key, url) }
-
-    for sensor in 1..=last_sensor {
-      body = json.object().put("beam", beam_of(sensor)).finish()
-      _ = captain.request("/sensors/{sensor}", web.Request { method: "PUT", body: :json(body) })
-    }
-
+    team = Team(layout.name)
+    Team { captain, gateway } = team
+    for sensor in 1..=last_sensor { team.mount(sensor, beam_of(sensor)) }
     for sensor in 1..=last_sensor {
       if sensor % 100 == 1 { check_in(gateway, layout, none) }  // so that none falls silent
-      _ = captain.request("/sensors/{sensor}/zero", web.Request { method: "POST" })
+      team.zero(sensor)
     }
 
     // The far end of a line makes the fullest timetable, with 255 hops to each reading.
