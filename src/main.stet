@@ -15,7 +15,7 @@ import ./accounts
 import ./bridge
 import ./gateway_keys
 import ./gateway_routes
-import ./loading_routes
+import ./readiness_routes
 import ./privacy
 import ./sensor_routes
 import ./stage_routes
@@ -46,7 +46,7 @@ fn add_routes(edit router: http.Router<Text>) {
   accounts.add_routes(edit router)
   gateway_keys.add_routes(edit router)
   stage_routes.add_routes(edit router)
-  loading_routes.add_routes(edit router)
+  readiness_routes.add_routes(edit router)
   weight_routes.add_routes(edit router)
 
   // These can make a timetable, which for the longest line of relays nears the usual CPU limit.

@@ -3,7 +3,7 @@ import error
 import server/private_rows { Private }
 import ./access { Viewer }
 import ./bridge { Bridge }
-import ./loading_routes { Report }
+import ./readiness_routes { Report }
 import ./record { Record }
 import ./sensor_routes { SensorList }
 import ./stage { Stage }
@@ -27,7 +27,7 @@ fn outcome_of(state: State, viewer: Viewer, get: Get, now: Moment) -> Outcome {
     :timetable =>
       :timetable(timetable_routes.view_for(state, viewer) catch e { return :refused(e) })
     :readiness(id) =>
-      :report(loading_routes.report_for(state, viewer, id, now) catch e { return :refused(e) })
+      :report(readiness_routes.report_for(state, viewer, id, now) catch e { return :refused(e) })
     :record(id) => :record(access.record(state, viewer, id) catch e { return :refused(e) })
   }
 }

@@ -1,20 +1,16 @@
-// What the captain sees before a weight goes on, and the record of its going on and coming off.
-import error
+// The readiness report, which the captain reads before a weight goes on.
 import json { Json }
-import server/http { Request, Response, SignedIn }
+import server/http { Request, SignedIn }
 import server/verbs { Verbs }
 import ./access { Viewer }
 import ./bridge { Bridge }
 import ./readiness { Problem, Remedy }
-import ./record { Record }
 import ./sensor { Beam, SensorId }
 import ./stage { Stage }
 import ./state { current_time, database, State }
 
 pub fn add_routes(edit router: http.Router<Text>) {
   router.write("GET /stages/:id/readiness", show)  // See `current_time`.
-  router.write("POST /stages/:id/load", load)
-  router.write("POST /stages/:id/unload", unload)
 }
 
 pub type Status = needs_timetable | not_ready | ready | loaded | unloaded
@@ -46,16 +42,10 @@ pub data Report is Json {
   sensors: List<Trouble>,
 }
 
-fn needing(bridge: Bridge, remedy: Remedy, now: Moment) -> List<SensorId> {
-  bridge.sensors.keys().filter(id => readiness.needs(bridge, id, remedy, now)).sorted()
-}
-
-fn worth_zeroing(bridge: Bridge, is_bare: Bool, now: Moment) -> List<SensorId> {
+// The sensors that need any of these remedies.
+fn needing(bridge: Bridge, remedies: [Remedy], now: Moment) -> List<SensorId> {
   bridge.sensors.keys()
-    .filter(
-      id => readiness.needs(bridge, id, :zero, now)
-        or (is_bare and readiness.needs(bridge, id, :zero_when_bare, now))
-    )
+    .filter(id => remedies.any(remedy => readiness.needs(bridge, id, remedy, now)))
     .sorted()
 }
 
@@ -120,6 +110,7 @@ fn report_on(bridge: Bridge, stage_id: Str, stage: Stage, is_bare: Bool, now: Mo
     troubles.push(Trouble { id, beam, critical: stage.critical_beams.has(beam), problems })
   }
 
+  zeroing: List<Remedy> = if is_bare { [:zero, :zero_when_bare] } else { [:zero] }
   Report {
     status: status_of(bridge, stage_id, stage, now),
     gateway_silent: bridge.is_gateway_silent(now),
@@ -127,9 +118,9 @@ fn report_on(bridge: Bridge, stage_id: Str, stage: Stage, is_bare: Bool, now: Mo
     on_old_timetable: readiness.on_old_timetable(bridge, now),
     needs_unloading: not is_bare
       and stage.critical_beams.any(beam => not readiness.has_true_zero(bridge, beam)),
-    needs_zeroing: worth_zeroing(bridge, is_bare, now),
-    needs_replacement: needing(bridge, :replace, now),
-    needs_new_timetable: needing(bridge, :replan, now),
+    needs_zeroing: needing(bridge, zeroing, now),
+    needs_replacement: needing(bridge, [:replace], now),
+    needs_new_timetable: needing(bridge, [:replan], now),
     sensors: troubles,
   }
 }
@@ -142,46 +133,4 @@ fn show(caller: SignedIn<Text>, request: Request, id: Str) -> Report {
 pub fn report_for(state: State, viewer: Viewer, id: Str, now: Moment) -> Report {
   (bridge, stage) = (access.bridge(state, viewer), access.stage(state, viewer, id))
   report_on(bridge, id, stage, state.is_bare(viewer.team()), now)
-}
-
-// Readiness is tested in the same change, since it may have been lost since the captain looked.
-fn load(caller: SignedIn<Text>, request: Request, id: Str) -> Response {
-  database.write(request, caller, (state, tx) => {
-    load_id = tx.new_id()
-    viewer = access.writer_for(tx)
-    stage = access.never_loaded_stage(state, viewer, id)
-    bridge = access.bridge(state, viewer)
-    if not readiness.is_ready(bridge, id, stage.critical_beams, tx.now) {
-      fail error.conflict("the stage isn't ready", code: "not_ready")
-    }
-
-    access.save_stage(edit state, viewer, id, Stage { ..stage, loaded_at: tx.now, load_id })
-    total_kg = access.total_kg(state, viewer)
-    access.add_record(edit state, viewer, id, Record(bridge, total_kg, tx.now))
-    http.empty(204)
-  })
-}
-
-fn unload(caller: SignedIn<Text>, request: Request, id: Str) -> Response {
-  database.write(request, caller, (state, tx) => {
-    tx.allow_when_full()
-    take_off(edit state, access.writer_for(tx), id, tx.now)
-    http.empty(204)
-  })
-}
-
-fn take_off(edit state: State, viewer: Viewer, id: Str, now: Moment) {
-  // A team's weight that's on can always be unloaded, and no other comes off with it.
-  claim succeeds
-    == ((old state).carries(viewer.team(), id)
-      and (old state).stages.row((viewer.team(), id))?.owner == viewer.team())
-  claim if succeeds { not state.carries(viewer.team(), id) }
-  claim state.stages.differs_only_at((old state).stages, (viewer.team(), id))
-
-  stage = access.stage(state, viewer, id)
-  if not stage.is_on() {
-    fail error.conflict("the stage's weight isn't on", code: "not_loaded")
-  }
-
-  access.save_stage(edit state, viewer, id, Stage { ..stage, unloaded_at: now })
 }
