@@ -11,6 +11,7 @@ import ./bridge { Bridge }
 import ./record { Record }
 import ./stage { Stage }
 import ./state { State }
+import ./weights
 
 // Who is asking. The field is private, so that handlers can't test a role or read a row themselves.
 pub check Viewer { reader: Reader }
@@ -58,37 +59,12 @@ pub fn stage(state: State, viewer: Viewer, id: Str) -> Stage {
 }
 
 // Reads part of a stage that's known to exist, without copying its beams.
-fn read_part<T: Owned>(state: State, viewer: Viewer, id: Str, part: fn(Stage) -> T) -> T {
+pub fn stage_part<T: Owned>(state: State, viewer: Viewer, id: Str, part: fn(Stage) -> T) -> T {
   found = state.stages.read((viewer.team(), id), stored => {
     part(stored.read(viewer.reader) else panic("a stage is stored under its owner's id"))
   })
 
   found else panic("the stage exists")
-}
-
-pub spec fn weight_of(state: State, viewer: Viewer, id: Str) -> Int {
-  state.stages.row((viewer.team(), id))?.read(viewer.reader)?.weight_kg else 0
-}
-
-pub fn total_kg(state: State, viewer: Viewer) -> Int {
-  claim result == state.stages_on(viewer.team()).sum(id => weight_of(state, viewer, id))
-
-  state.stages_on(viewer.team()).sum(id => read_part(state, viewer, id, on => Int(on.weight_kg)))
-}
-
-// The ids of the stages whose weight is on, in the order that they were loaded.
-pub fn load_order(state: State, viewer: Viewer) -> List<Text> {
-  state.stages_on(viewer.team()).sorted_by(id => read_part(state, viewer, id, Stage.load_rank))
-}
-
-// A stage that may still be loaded, corrected or deleted.
-pub fn never_loaded_stage(state: State, viewer: Viewer, id: Str) -> Stage {
-  found = stage(state, viewer, id)
-  if found.loaded_at is not none {
-    fail error.conflict("the stage is already loaded", code: "already_loaded")
-  }
-
-  found
 }
 
 pub fn add_stage(edit state: State, viewer: Viewer, id: Str, take new: Stage) {
@@ -110,7 +86,7 @@ pub fn record(state: State, viewer: Viewer, stage_id: Str) -> Record {
 pub fn add_record(edit state: State, viewer: Viewer, stage_id: Str, take new: Record) {
   // The record's total includes its own stage's weight.
   proved require state.carries(viewer.team(), stage_id)
-  proved require new.total_kg == total_kg(state, viewer)
+  proved require new.total_kg == weights.total_kg(state, viewer)
   claim state.records.row((viewer.team(), stage_id))?.read(viewer.reader)?.loaded_at
     == (old new).loaded_at
   claim state.records.differs_only_at((old state).records, (viewer.team(), stage_id))

@@ -15,8 +15,8 @@ import ./accounts
 import ./bridge
 import ./gateway_keys
 import ./gateway_routes
-import ./readiness_routes
 import ./privacy
+import ./readiness_routes
 import ./sensor_routes
 import ./stage_routes
 import ./state { database }
@@ -53,6 +53,7 @@ fn add_routes(edit router: http.Router<Text>) {
   router.with(http.Options { cpu: 1s }, group => {
     gateway_routes.add_routes(edit group)
     sensor_routes.add_routes(edit group)
+    stage_routes.add_correction_route(edit group)
     timetable_routes.add_routes(edit group)
   })
 

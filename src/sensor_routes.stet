@@ -6,6 +6,7 @@ import server/verbs { Verbs }
 import ./access { Viewer }
 import ./sensor { Beam, Contact, Sensor, SensorId }
 import ./state { current_time, database, stamp, State }
+import ./weights
 
 pub fn add_routes(edit router: http.Router<Text>) {
   router.write("GET /sensors", list)  // See `current_time`.
@@ -85,7 +86,7 @@ fn save_zero(edit state: State, viewer: Viewer, id: SensorId, now: Moment) {
     access.bridge(state, viewer).sensors.get(id) is some(sensor)
       and sensor.is_zeroed
       and (sensor.zeroed_under_kg is none) == (old state).is_bare(viewer.team())
-      and if sensor.zeroed_under_kg is some(kg) { kg == access.total_kg(old state, viewer) }
+      and if sensor.zeroed_under_kg is some(kg) { kg == weights.total_kg(old state, viewer) }
   }
 
   claim if succeeds {
@@ -96,7 +97,7 @@ fn save_zero(edit state: State, viewer: Viewer, id: SensorId, now: Moment) {
 
   var bridge = access.bridge(state, viewer)
   if not bridge.sensors.has(id) { fail error.not_found() }
-  under_kg: Int? = if state.is_bare(viewer.team()) { none } else { access.total_kg(state, viewer) }
+  under_kg: Int? = if state.is_bare(viewer.team()) { none } else { weights.total_kg(state, viewer) }
   if not bridge.zero(id, under_kg, now) {
     fail error.conflict("the sensor has to check in first", code: "sensor_silent")
   }

@@ -13,9 +13,18 @@ pub fn add_routes(edit router: http.Router<Text>) {
   router.read("GET /stages", list)
   router.write("POST /stages", create)
   router.write("DELETE /stages/:id", delete)
+}
 
-  // This can make a timetable, which for the longest line of relays nears the usual CPU limit.
-  router.with(http.Options { cpu: 1s }, group => group.write("PATCH /stages/:id", correct))
+// A correction can make a timetable, so main.stet adds it along with the other routes that can.
+pub fn add_correction_route(edit router: http.Router<Text>) {
+  router.write("PATCH /stages/:id", correct)
+}
+
+// A stage that has been loaded can't be loaded again, corrected or deleted.
+pub fn refuse_if_loaded(stage: Stage) {
+  if stage.loaded_at is not none {
+    fail error.conflict("the stage is already loaded", code: "already_loaded")
+  }
 }
 
 data StageView {
@@ -119,7 +128,7 @@ fn save_correction(
   corrected = stage.corrected(correction)
   if corrected == stage { return stage }  // Even a loaded stage accepts this.
 
-  _ = access.never_loaded_stage(state, viewer, id)
+  refuse_if_loaded(stage)
   access.save_stage(edit state, viewer, id, corrected)
   if corrected.critical_beams != stage.critical_beams {
     replan_if_current(edit state, viewer, id, corrected.critical_beams, at)
@@ -146,7 +155,7 @@ fn replan_if_current(
 fn delete(caller: SignedIn<Text>, request: Request, id: Str) -> Response {
   database.write(request, caller, (state, tx) => {
     viewer = access.writer_for(tx)
-    _ = access.never_loaded_stage(state, viewer, id)
+    refuse_if_loaded(access.stage(state, viewer, id))
     if access.bridge(state, viewer).current_stage() == id {
       fail error.conflict(
         "the timetable is this stage's, so plan another first",

@@ -7,7 +7,9 @@ import ./access { Viewer }
 import ./readiness
 import ./record { Record }
 import ./stage { Stage }
+import ./stage_routes { refuse_if_loaded }
 import ./state { database, State }
+import ./weights
 
 pub fn add_routes(edit router: http.Router<Text>) {
   router.write("POST /stages/:id/load", load)
@@ -21,14 +23,15 @@ fn load(caller: SignedIn<Text>, request: Request, id: Str) -> Response {
   database.write(request, caller, (state, tx) => {
     load_id = tx.new_id()
     viewer = access.writer_for(tx)
-    stage = access.never_loaded_stage(state, viewer, id)
+    stage = access.stage(state, viewer, id)
+    refuse_if_loaded(stage)
     bridge = access.bridge(state, viewer)
     if not readiness.is_ready(bridge, id, stage.critical_beams, tx.now) {
       fail error.conflict("the stage isn't ready", code: "not_ready")
     }
 
     access.save_stage(edit state, viewer, id, Stage { ..stage, loaded_at: tx.now, load_id })
-    total_kg = access.total_kg(state, viewer)
+    total_kg = weights.total_kg(state, viewer)
     access.add_record(edit state, viewer, id, Record(bridge, total_kg, tx.now))
     http.empty(204)
   })
@@ -67,9 +70,9 @@ fn show_weights(caller: SignedIn<Text>, request: Request) -> Weights {
 pub fn weights_for(state: State, viewer: Viewer) -> Weights {
   claim every id: Text { result.stages.has(id) == state.carries(viewer.team(), id) }
   claim every i, id in result.stages { not result.stages[..i].has(id) }
-  claim result.total_kg == result.stages.sum(id => access.weight_of(state, viewer, id))
+  claim result.total_kg == result.stages.sum(id => weights.weight_of(state, viewer, id))
 
-  Weights { total_kg: access.total_kg(state, viewer), stages: access.load_order(state, viewer) }
+  Weights { total_kg: weights.total_kg(state, viewer), stages: weights.load_order(state, viewer) }
 }
 
 fn show_record(caller: SignedIn<Text>, request: Request, id: Str) -> Record {
