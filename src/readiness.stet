@@ -1,6 +1,8 @@
-// What's wrong with each sensor, and whether the next weight may go on.
+// What's wrong with each sensor, and whether the next weight may go on. The claims hold this code
+// to the rules in src/readiness_rules.stet.
 import ./bridge { Bridge }
 import ./radio { Address, gateway }
+import ./readiness_rules as rules
 import ./sensor { Beam, Contact, max_sensor_id, Sensor, SensorId, Sighting }
 
 pub type Remedy = zero | zero_when_bare | replace | replan | wait
@@ -20,6 +22,16 @@ pub table Problem       | remedy: Remedy  | disqualifies: Bool {
   nothing_sent          | :wait           | true
 }
 
+// A sensor's problems.
+
+pub fn problems(bridge: Bridge, id: SensorId, now: Moment) -> List<Problem> {
+  claim if rules.just_named_another_timetable(bridge, id, now) {
+    not result.has(:missing_messages) and not result.has(:missed_every_message)
+  }
+
+  Problem.all.filter(problem => has_problem(bridge, id, bridge.sensors[id], problem, now))
+}
+
 fn has_problem(
   bridge: Bridge,
   id: SensorId,
@@ -30,9 +42,9 @@ fn has_problem(
   match problem {
     :silent => not sensor.is_responding(now)
     :low_battery => sensor.has_low_battery()
-    // Messages that are lost while it's cut off aren't the sensor's fault.
-    :missing_messages => sensor.misses_too_many() and not is_cut_off(bridge, id, now)
-    :missed_every_message => sensor.missed_every_message() and not is_cut_off(bridge, id, now)
+    :missing_messages => sensor.misses_too_many() and not are_losses_expected(bridge, id, now)
+    :missed_every_message =>
+      sensor.missed_every_message() and not are_losses_expected(bridge, id, now)
     :not_zeroed => not sensor.is_zeroed
     :zeroed_under_load => sensor.is_zeroed and not sensor.has_true_zero()
     :no_route => not (bridge.timetable is some(current) and current.routes.has(id))
@@ -72,73 +84,83 @@ fn is_route_broken(bridge: Bridge, id: SensorId, now: Moment) -> Bool {
   )
 }
 
-// Whether the sensor runs an old timetable, or the current one leaves it no way to get a message
-// through.
-fn is_cut_off(bridge: Bridge, id: SensorId, now: Moment) -> Bool {
-  claim result
-    == (runs_another_timetable(bridge, id, now)
-      or (bridge.timetable is not none and not has_working_route(bridge, id, now)))
+// Messages that are lost in either of these cases say nothing about the sensor.
+fn are_losses_expected(bridge: Bridge, id: SensorId, now: Moment) -> Bool {
+  is_on_old_timetable(bridge, id, now) or is_cut_off(bridge, id, now)
+}
 
-  if is_on_old_timetable(bridge, id, now) { return true }
+// Whether the timetable leaves the sensor no way to get a message through.
+fn is_cut_off(bridge: Bridge, id: SensorId, now: Moment) -> Bool {
+  claim result == (bridge.timetable is not none and not rules.has_working_route(bridge, id, now))
+
   current = bridge.timetable else return false
   route = current.routes.get(id) else return true
   is_route_broken(bridge, id, now) or not all_relays(bridge, route, relay => relay.runs(current.id))
 }
 
-// Whether something is wrong with the sensor itself. Silence shows that only if the gateway is
-// heard and its address isn't. Lost messages do only if its route would have carried them, or there
-// are no routes yet, and no radio runs another timetable.
-pub spec fn is_faulty(bridge: Bridge, id: SensorId, now: Moment) -> Bool {
-  is_dead = not bridge.is_gateway_silent(now)
-    and not (bridge.last_seen(id)?.at is some(at) and now - 30s < at <= now + 1m)
-  report = bridge.sensors.get(id)?.latest?.report else return is_dead
-  is_dead
-    or report.battery_percent < 20
-    or (is_lossy(bridge, id)
-      and (bridge.timetable is none or has_working_route(bridge, id, now))
-      and not is_behind_lossy_relay(bridge, id)
-      and every other: SensorId { not runs_another_timetable(bridge, other, now) })
-}
-
-spec fn is_lossy(bridge: Bridge, address: Address) -> Bool {
-  address != gateway
-    and bridge.sensors.get(address)?.latest?.report is some(report)
-    and 5 * report.messages_missed > report.messages_sent
-}
-
-spec fn is_behind_lossy_relay(bridge: Bridge, id: SensorId) -> Bool {
-  bridge.timetable is some(current)
-    and current.routes.get(id) is some(route)
-    and any hop in 1..route.size { is_lossy(bridge, route[hop]) }
-}
-
-pub fn problems(bridge: Bridge, id: SensorId, now: Moment) -> List<Problem> {
-  claim if runs_another_timetable(bridge, id, now) {
-    not result.has(:missing_messages) and not result.has(:missed_every_message)
-  }
-
-  Problem.all.filter(problem => has_problem(bridge, id, bridge.sensors[id], problem, now))
-}
-
-fn has_lossy_relay(bridge: Bridge, id: SensorId) -> Bool {
-  bridge.timetable is some(current)
-    and current.routes.get(id) is some(route)
-    and not all_relays(bridge, route, relay => not relay.misses_too_many())
-}
+// Radios that are out of step.
 
 fn recent_sighting(bridge: Bridge, id: SensorId, now: Moment) -> Sighting? {
   sighting = try bridge.last_seen(id)
   if sighting.is_recent(now) { sighting } else { none }
 }
 
+fn is_on_old_timetable(bridge: Bridge, id: SensorId, now: Moment) -> Bool {
+  claim result == rules.just_named_another_timetable(bridge, id, now)
+
+  named = recent_sighting(bridge, id, now)?.timetable else return false
+  bridge.timetable?.id != named
+}
+
+pub fn on_old_timetable(bridge: Bridge, now: Moment) -> List<SensorId> {
+  claim every id: SensorId {
+    result.has(id) == rules.just_named_another_timetable(bridge, id, now)
+  }
+
+  claim result.is_empty()
+    == every id: SensorId { not rules.just_named_another_timetable(bridge, id, now) }
+
+  var found = List<SensorId>()
+  for id in 1..=max_sensor_id {
+    if is_on_old_timetable(bridge, id, now) { found.push(id) }
+  }
+
+  found
+}
+
+// What the captain should do about a sensor.
+
+pub fn needs(bridge: Bridge, id: SensorId, remedy: Remedy, now: Moment) -> Bool {
+  claim if remedy is :zero { result == not bridge.sensors[id].is_zeroed }
+  claim if remedy is :zero_when_bare {
+    result == (bridge.sensors[id].is_zeroed and bridge.sensors[id].zeroed_under_kg is not none)
+  }
+
+  claim if remedy is :replace { result == rules.is_faulty(bridge, id, now) }
+  claim if remedy is :replan and bridge.is_gateway_silent(now) { not result }
+
+  // While any radio is out of step, a live sensor with a good battery is never to be replaced.
+  claim if remedy is :replace
+      and bridge.sensors.get(id)?.latest is some(Contact { at, report })
+      and now - 30s < at < now + 30s
+      and report.battery_percent >= 20 {
+    every other: SensorId {
+      not (result and rules.just_named_another_timetable(bridge, other, now))
+    }
+  }
+
+  problems(bridge, id, now)
+    .any(problem => problem.remedy == remedy and not is_excused(bridge, id, problem, now))
+}
+
 // Whether the gateway, a move or another radio could be the cause of a problem that the sensor
 // shows.
 fn is_excused(bridge: Bridge, id: SensorId, problem: Problem, now: Moment) -> Bool {
   claim if problem is :missing_messages | :missed_every_message
-      and not is_cut_off(bridge, id, now) {
+      and not are_losses_expected(bridge, id, now) {
     result
-      == (is_behind_lossy_relay(bridge, id)
-        or any other: SensorId { runs_another_timetable(bridge, other, now) })
+      == (rules.a_relay_missed_over_a_fifth(bridge, id)
+        or any other: SensorId { rules.just_named_another_timetable(bridge, other, now) })
   }
 
   match problem {
@@ -150,79 +172,17 @@ fn is_excused(bridge: Bridge, id: SensorId, problem: Problem, now: Moment) -> Bo
   }
 }
 
-pub fn needs(bridge: Bridge, id: SensorId, remedy: Remedy, now: Moment) -> Bool {
-  claim if remedy is :zero { result == not bridge.sensors[id].is_zeroed }
-  claim if remedy is :zero_when_bare {
-    result == (bridge.sensors[id].is_zeroed and bridge.sensors[id].zeroed_under_kg is not none)
-  }
-
-  claim if remedy is :replace { result == is_faulty(bridge, id, now) }
-  claim if remedy is :replan and bridge.is_gateway_silent(now) { not result }
-
-  // While any radio is out of step, a live sensor with a good battery is never to be replaced.
-  claim if remedy is :replace
-      and bridge.sensors.get(id)?.latest is some(Contact { at, report })
-      and now - 30s < at < now + 30s
-      and report.battery_percent >= 20 {
-    every other: SensorId { not (result and runs_another_timetable(bridge, other, now)) }
-  }
-
-  problems(bridge, id, now)
-    .any(problem => problem.remedy == remedy and not is_excused(bridge, id, problem, now))
-}
-
-// The owner's words: a responding sensor on the current timetable, whose latest zero was taken on a
-// bare bridge, and whose latest report shows that a message arrived.
-spec fn is_watched(bridge: Bridge, beam: Beam, now: Moment) -> Bool {
-  any id, sensor in bridge.sensors {
-    sensor.beam == beam
-      and sensor.is_zeroed
-      and sensor.zeroed_under_kg is none
-      and sensor.latest is some(contact)
-      and contact.at > now - 30s
-      and bridge.timetable is some(current)
-      and contact.report.timetable == current.id
-      and current.frame.readings(id) > 0
-      and contact.report.messages_missed < contact.report.messages_sent
-  }
-}
-
-// Whether a sensor is responding, is running the timetable, and hasn't missed every message.
-spec fn is_on_air(bridge: Bridge, address: Address, timetable: Str, now: Moment) -> Bool {
-  address != gateway
-    and bridge.sensors.get(address)?.latest is some(Contact { at, report })
-    and now - 30s < at < now + 30s
-    and report.timetable == timetable
-    and (report.messages_sent == 0 or report.messages_missed < report.messages_sent)
-}
-
-// Whether a sensor's route has all its links, and each of its relays is on the air.
-spec fn has_working_route(bridge: Bridge, id: SensorId, now: Moment) -> Bool {
+fn has_lossy_relay(bridge: Bridge, id: SensorId) -> Bool {
   bridge.timetable is some(current)
     and current.routes.get(id) is some(route)
-    and every hop in 1..route.size {
-      bridge.survey.has_link(route[hop - 1], route[hop])
-        and (route[hop] == gateway or is_on_air(bridge, route[hop], current.id, now))
-    }
+    and not all_relays(bridge, route, relay => not relay.misses_too_many())
 }
 
-// Whether a sensor on the beam has a true zero, and sends readings that can get to the gateway.
-spec fn is_reporting(bridge: Bridge, beam: Beam, now: Moment) -> Bool {
-  any id, sensor in bridge.sensors {
-    sensor.beam == beam
-      and sensor.is_zeroed
-      and sensor.zeroed_under_kg is none
-      and bridge.timetable is some(current)
-      and current.frame.readings(id) > 0
-      and sensor.latest?.report.messages_sent != 0
-      and is_on_air(bridge, id, current.id, now)
-      and has_working_route(bridge, id, now)
-  }
-}
+// Whether a weight may go on.
 
 pub fn is_covered(bridge: Bridge, beam: Beam, now: Moment) -> Bool {
-  claim if result { is_watched(bridge, beam, now) }
-  claim result == is_reporting(bridge, beam, now)
+  claim if result { rules.has_zeroed_live_sensor(bridge, beam, now) }
+  claim result == rules.gets_true_readings_through(bridge, beam, now)
 
   for id, sensor in bridge.sensors {
     if sensor.beam != beam { continue }
@@ -241,52 +201,18 @@ pub fn has_true_zero(bridge: Bridge, beam: Beam) -> Bool {
   bridge.sensors.any((_, sensor) => sensor.beam == beam and sensor.has_true_zero())
 }
 
-// Such a sensor could be speaking in any slot, whether or not it's mounted or has a route.
-pub spec fn runs_another_timetable(bridge: Bridge, id: SensorId, now: Moment) -> Bool {
-  bridge.last_seen(id) is some(Sighting { at, timetable })
-    and now - 30s < at <= now + 1m
-    and timetable is some(named)
-    and bridge.timetable?.id != named
-}
-
-fn is_on_old_timetable(bridge: Bridge, id: SensorId, now: Moment) -> Bool {
-  claim result == runs_another_timetable(bridge, id, now)
-
-  named = recent_sighting(bridge, id, now)?.timetable else return false
-  bridge.timetable?.id != named
-}
-
-pub fn on_old_timetable(bridge: Bridge, now: Moment) -> List<SensorId> {
-  claim every id: SensorId { result.has(id) == runs_another_timetable(bridge, id, now) }
-  claim result.is_empty() == every id: SensorId { not runs_another_timetable(bridge, id, now) }
-
-  var found = List<SensorId>()
-  for id in 1..=max_sensor_id {
-    if is_on_old_timetable(bridge, id, now) { found.push(id) }
-  }
-
-  found
-}
-
 // This is never stored, since a sensor can fall silent without anything being saved.
 pub fn is_ready(bridge: Bridge, stage_id: Str, critical_beams: [Beam], now: Moment) -> Bool {
+  // What the owner asked for.
   claim if result {
-    bridge.timetable is some(current) and current.brief.stage == stage_id
+    every beam in critical_beams { rules.has_zeroed_live_sensor(bridge, beam, now) }
   }
 
-  claim if result {
-    every beam in critical_beams { is_watched(bridge, beam, now) }
-  }
-
-  claim if result {
-    every id: SensorId { not runs_another_timetable(bridge, id, now) }
-  }
-
-  // That takes working relays too, and nothing else holds a stage back.
+  // It also takes its own timetable, no stuck radio and working relays, and nothing else.
   claim result
     == (bridge.timetable?.brief.stage == stage_id
-      and (every id: SensorId { not runs_another_timetable(bridge, id, now) })
-      and every beam in critical_beams { is_reporting(bridge, beam, now) })
+      and (every id: SensorId { not rules.just_named_another_timetable(bridge, id, now) })
+      and every beam in critical_beams { rules.gets_true_readings_through(bridge, beam, now) })
 
   bridge.current_stage() == stage_id
     and on_old_timetable(bridge, now).is_empty()

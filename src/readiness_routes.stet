@@ -5,6 +5,7 @@ import server/verbs { Verbs }
 import ./access { Viewer }
 import ./bridge { Bridge }
 import ./readiness { Problem, Remedy }
+import ./readiness_rules as rules
 import ./sensor { Beam, SensorId }
 import ./stage { Stage }
 import ./state { current_time, database, State }
@@ -76,7 +77,7 @@ fn report_on(bridge: Bridge, stage_id: Str, stage: Stage, is_bare: Bool, now: Mo
   }
 
   claim every id: SensorId {
-    result.on_old_timetable.has(id) == readiness.runs_another_timetable(bridge, id, now)
+    result.on_old_timetable.has(id) == rules.just_named_another_timetable(bridge, id, now)
   }
 
   claim every id: SensorId {
@@ -87,7 +88,7 @@ fn report_on(bridge: Bridge, stage_id: Str, stage: Stage, is_bare: Bool, now: Mo
 
   claim every id: SensorId {
     result.needs_replacement.has(id)
-      == (bridge.sensors.has(id) and readiness.is_faulty(bridge, id, now))
+      == (bridge.sensors.has(id) and rules.is_faulty(bridge, id, now))
   }
 
   claim result.needs_unloading
