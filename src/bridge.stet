@@ -1,7 +1,7 @@
 // One team's bridge: its sensors, what they hear, and the timetable that they should be running.
 import server/store
 import ./radio { Address, gateway, Survey }
-import ./sensor { Beam, CheckIn, Contact, is_recent, Sensor, SensorId, Sighting }
+import ./sensor { Beam, CheckIn, Contact, is_surely_fresh, Sensor, SensorId, Sighting }
 import ./timetable { Brief, Timetable }
 
 pub type Bridge {
@@ -10,7 +10,8 @@ pub type Bridge {
   pub readonly timetable: Timetable? = none,
   pub readonly last_batch_at: Moment? = none,
   // Reports that came from an unmounted radio, or before a sensor was moved or deleted. A mounted
-  // sensor's own check-in is always later.
+  // sensor's own check-in is always later. Read both by `last_seen`. One map of every address's
+  // sighting would be simpler, but saved bridges lack it, and each batch would save more.
   strays: Map<SensorId, Sighting> = Map(),
 }
   // This is about all that's known now, and not just when the timetable was made.
@@ -82,6 +83,9 @@ pub fn Bridge.has_sensor(self, address: Address) -> Bool {
   address != gateway and @sensors.has(address)
 }
 
+// This takes the two maps, and not a Bridge, for the invariant in `check_in`. Midway through a
+// batch the timetable may have a collision, which breaks the Bridge's claim, so no method can be
+// called.
 fn sighting_of(
   id: SensorId,
   sensors: Map<SensorId, Sensor>,
@@ -102,7 +106,7 @@ pub fn Bridge.is_gateway_silent(self, now: Moment) -> Bool {
 
   // A bridge that was saved before batches were dated has only its sensors' check-ins to go by.
   at = @last_batch_at else return not @sensors.any((_, sensor) => sensor.is_responding(now))
-  not is_recent(at, now)
+  not is_surely_fresh(at, now)
 }
 
 pub fn Bridge.plan(edit self, brief: Brief, stamp: Stamp) {
@@ -115,9 +119,16 @@ fn Bridge.replan_if_routed(edit self, id: SensorId, stamp: Stamp) {
   if @timetable is some(current) and current.routes.has(id) { @plan(current.brief, stamp) }
 }
 
-// Call this before a sensor loses its check-in.
-fn Bridge.keep_sighting(edit self, id: SensorId) {
+// Puts a new sensor on `beam` at this address, or leaves none there. It's the only way that a
+// sensor loses its check-in, so the address's latest report is kept here.
+fn Bridge.reset_address(edit self, id: SensorId, beam: Beam?, stamp: Stamp) {
   if @last_seen(id) is some(sighting) { @strays[id] = sighting }
+  match beam {
+    some(name) => @sensors[id] = Sensor { beam: name }
+    none => _ = @sensors.swap_remove(id)
+  }
+
+  @replan_if_routed(id, stamp)
 }
 
 // Adds a sensor, or moves it to another beam, where it starts afresh.
@@ -125,10 +136,7 @@ pub fn Bridge.mount(edit self, id: SensorId, beam: Beam, stamp: Stamp) {
   claim @sensors.get(id)?.beam == beam
   claim is_kept_or_renamed(old @timetable, @timetable, stamp)
 
-  if @sensors.get(id)?.beam == beam { return }
-  @keep_sighting(id)
-  @sensors[id] = Sensor { beam }
-  @replan_if_routed(id, stamp)
+  if @sensors.get(id)?.beam != beam { @reset_address(id, beam, stamp) }
 }
 
 pub fn Bridge.unmount(edit self, id: SensorId, stamp: Stamp) {
@@ -138,10 +146,8 @@ pub fn Bridge.unmount(edit self, id: SensorId, stamp: Stamp) {
     @survey.in_range(a, b) == ((old @survey).in_range(a, b) and a != id and b != id)
   }
 
-  @keep_sighting(id)
-  _ = @sensors.swap_remove(id)
   @survey.forget(id)
-  @replan_if_routed(id, stamp)
+  @reset_address(id, none, stamp)
 }
 
 // Each mounted sensor's last report is its latest contact, and says just whom it hears.
@@ -253,7 +259,6 @@ pub fn Bridge.zero(edit self, id: SensorId, under_kg: Int?, now: Moment) -> Bool
   }
 
   if not @sensors[id].is_responding(now) { return false }
-  @sensors[id].is_zeroed = true
-  @sensors[id].zeroed_under_kg = under_kg
+  @sensors[id].zero(under_kg)
   true
 }

@@ -3,7 +3,7 @@
 import ./bridge { Bridge }
 import ./radio { Address, gateway }
 import ./readiness_rules as rules
-import ./sensor { Beam, Contact, max_sensor_id, Sensor, SensorId, Sighting }
+import ./sensor { Beam, Contact, max_sensor_id, may_be_fresh, Sensor, SensorId, Sighting }
 
 pub type Remedy = zero | zero_when_bare | replace | replan | wait
 
@@ -102,7 +102,7 @@ fn is_cut_off(bridge: Bridge, id: SensorId, now: Moment) -> Bool {
 
 fn recent_sighting(bridge: Bridge, id: SensorId, now: Moment) -> Sighting? {
   sighting = try bridge.last_seen(id)
-  if sighting.is_recent(now) { sighting } else { none }
+  if may_be_fresh(sighting.at, now) { sighting } else { none }
 }
 
 fn is_on_old_timetable(bridge: Bridge, id: SensorId, now: Moment) -> Bool {

@@ -32,35 +32,58 @@ pub data CheckIn is json.Json {
 // A check-in, and when it reached the service.
 pub data Contact { at: Moment, report: CheckIn }
 
-// When a radio reported, and the timetable that it named.
+// When a radio reported, and the timetable that it named. That's all that counts of a report once
+// no sensor has it as its check-in. `Bridge.last_seen` gives any address's latest in this shape.
 pub data Sighting { at: Moment, timetable: TimetableId? }
 
 pub data Sensor {
   beam: Beam,
   latest: Contact? = none,
+  // These two would be one variant, but they're saved, and the first is older. Merging them would
+  // take an upgrade of every bridge that couldn't be rolled back. So only `zero` and `lose_zero`
+  // set them, and each sets both.
   is_zeroed: Bool = false,
-  // What was on the bridge when it was zeroed. It's none if the bridge was bare, or there's no
-  // zero.
-  zeroed_under_kg: Int? = none,
+  zeroed_under_kg: Int? = none,  // none if the bridge was bare, or there's no zero
 }
 
 const silent_after = 30s
 const min_battery_percent = 20
 const max_missed_percent = 20
 
-// A check-in can lie just ahead of `now` if it raced with a read, and then it counts. One that's 30
-// seconds ahead or more, as after the clock was set back, doesn't.
-pub fn is_recent(at: Moment, now: Moment) -> Bool { now - silent_after < at < now + silent_after }
+// How far the store's time can be ahead of a clock that was set back.
+const max_store_lead = 1m
 
-// The store can date a report up to a minute ahead of a clock that was set back, and a restart then
-// returns to that clock. A stuck radio mustn't be overlooked for that.
-pub fn Sighting.is_recent(self, now: Moment) -> Bool { now - silent_after < @at <= now + 1m }
+// A report is fresh for 30 seconds. These two differ only about one that's dated ahead of `now`,
+// and each errs on the safe side.
+
+// Use this where a report lets something go ahead. One that raced with a read can lie just ahead,
+// and counts. One that's 30 seconds ahead or more, as after the clock was set back, doesn't.
+pub fn is_surely_fresh(at: Moment, now: Moment) -> Bool {
+  now - silent_after < at < now + silent_after
+}
+
+// Use this where a report holds up a load, or spares a sensor. A restart returns from the store's
+// time to the clock's, and a stuck radio mustn't be overlooked for that.
+pub fn may_be_fresh(at: Moment, now: Moment) -> Bool {
+  now - silent_after < at <= now + max_store_lead
+}
 
 pub fn Sensor.is_responding(self, now: Moment) -> Bool {
-  @latest is some(contact) and is_recent(contact.at, now)
+  @latest is some(contact) and is_surely_fresh(contact.at, now)
 }
 
 pub fn Sensor.has_true_zero(self) -> Bool { @is_zeroed and @zeroed_under_kg is none }
+
+// `under_kg` is what's on the bridge, or none if it's bare.
+pub fn Sensor.zero(edit self, under_kg: Int?) {
+  @is_zeroed = true
+  @zeroed_under_kg = under_kg
+}
+
+fn Sensor.lose_zero(edit self) {
+  @is_zeroed = false
+  @zeroed_under_kg = none
+}
 
 // A sensor loses its zero when it restarts.
 pub fn Sensor.check_in(edit self, report: CheckIn, now: Moment) {
@@ -68,11 +91,7 @@ pub fn Sensor.check_in(edit self, report: CheckIn, now: Moment) {
   claim @zeroed_under_kg
     == if (old @latest)?.report.boot == report.boot { old @zeroed_under_kg } else { none }
 
-  if @latest?.report.boot != report.boot {
-    @is_zeroed = false
-    @zeroed_under_kg = none
-  }
-
+  if @latest?.report.boot != report.boot { @lose_zero() }
   @latest = Contact { at: now, report }
 }
 
