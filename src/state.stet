@@ -90,6 +90,133 @@ pub fn State.remove_member(edit self, edit tx: Tx, _member_id: Str) -> Bool {
   @stages.count_under(tx.user_id) > 0
 }
 
+pub State is saved_state.Stored {
+  keeps_members = true
+
+  fn rules(before: State, after: State, edit tx: Tx) {
+    // A new table won't compile until it's listed here.
+    State { bridges: _, stages: _, records: _ } = after
+    (reader, now) = (private_rows.read_as(tx.user_id), tx.now)
+    team = reader.owner
+
+    own_bridge = tx.keeps_rule(
+      "a team can change only its own bridge",
+      changes_only_own_bridge(before, after, team),
+    )
+    proved require own_bridge
+
+    own_stages = tx.keeps_rule(
+      "a team can change only its own stages",
+      changes_only_own_stages(before, after, team),
+    )
+    proved require own_stages
+
+    own_records = tx.keeps_rule(
+      "a team can change only its own records",
+      changes_only_own_records(before, after, team),
+    )
+    proved require own_records
+
+    interference = tx.keeps_rule(
+      "interference is remembered until a sensor is deleted",
+      remembers_interference(before, after, reader),
+    )
+    proved require interference
+
+    true_zeros = tx.keeps_rule(
+      "a true zero is taken only on a bare bridge",
+      takes_true_zeros_when_bare(before, after, reader),
+    )
+    proved require true_zeros
+
+    // A proof starts from any rows at all, so the rule is that a match is never lost.
+    planned_beams = tx.keeps_rule(
+      "the timetable is planned for its stage's critical beams",
+      after.timetable_matches_stage(reader) or not before.timetable_matches_stage(reader),
+    )
+    proved require planned_beams
+
+    ready_loads = tx.keeps_rule(
+      "a stage is loaded only while it's ready",
+      all_loads(before, after, reader, (key, stage) => after.is_ready(key, stage, reader, now)),
+    )
+    proved require ready_loads
+
+    dated_loads = tx.keeps_rule(
+      "a load is dated when it's recorded",
+      all_loads(before, after, reader, (_, stage) => stage.loaded_at == now),
+    )
+    proved require dated_loads
+
+    recorded_loads = tx.keeps_rule(
+      "each load is given a record",
+      all_loads(before, after, reader, (key, stage) => after.has_record(key, stage, reader)),
+    )
+    proved require recorded_loads
+
+    unloadings = tx.keeps_rule(
+      "an unloading is of a weight that's on, and is dated when it's recorded",
+      unloads_only_what_is_on(before, after, reader, now),
+    )
+    proved require unloadings
+
+    // Only these two rules are waived for a team that leaves, since they'd keep its rows for ever.
+    is_leaving = clears_removed_team(before, after, tx)
+    final_stages = tx.keeps_rule(
+      "a loaded stage is only ever unloaded, and is kept until its team leaves",
+      is_leaving or only_unloads_loaded_stages(before, after, reader, now),
+    )
+    proved require final_stages
+
+    final_records = tx.keeps_rule(
+      "a record is made only by its load, and is kept until its team leaves",
+      is_leaving or only_adds_records_of_loads(before, after, reader),
+    )
+    proved require final_records
+
+    tx.guard_rule(
+      "a team has at most 10,000 stages",
+      after.stages.count_under(team) <= 10_000,
+      message: "You have too many stages.",
+    )
+  }
+}
+
+fn changes_only_own_bridge(before: State, after: State, team: Str) -> Bool {
+  after.bridges.all_changes(before.bridges, (key, _, _) => key == team)
+    and after.bridges.all_new_values(before.bridges, row => row.owner, owner => owner == team)
+}
+
+fn changes_only_own_stages(before: State, after: State, team: Str) -> Bool {
+  after.stages.all_changes(before.stages, (key, _, _) => key.0 == team)
+    and after.stages.all_new_values(before.stages, row => row.owner, owner => owner == team)
+}
+
+fn changes_only_own_records(before: State, after: State, team: Str) -> Bool {
+  after.records.all_changes(before.records, (key, _, _) => key.0 == team)
+    and after.records.all_new_values(before.records, row => row.owner, owner => owner == team)
+}
+
+fn remembers_interference(before: State, after: State, reader: Reader) -> Bool {
+  after.bridges.all_changes(before.bridges, (_, old_row, new_row) => {
+    old_bridge = old_row?.read(reader) else return true
+    new_bridge = new_row?.read(reader) else return true
+    new_bridge.survey.remembers(
+      old_bridge.survey,
+      address => old_bridge.has_sensor(address) and not new_bridge.has_sensor(address),
+    )
+  })
+}
+
+fn takes_true_zeros_when_bare(before: State, after: State, reader: Reader) -> Bool {
+  after.bridges.all_changes(before.bridges, (team, old_row, new_row) => {
+    new_bridge = new_row?.read(reader) else return true
+    after.is_bare(team) or new_bridge.sensors.all((id, sensor) => {
+      not sensor.has_true_zero() or old_row?.read(reader)?.sensors.get(id)?.has_true_zero() == true
+    })
+  })
+}
+
 // Whether a team's timetable, if it has one, is for one of its stages and just that stage's beams.
 fn State.timetable_matches_stage(self, reader: Reader) -> Bool {
   // This runs at every change, so it doesn't copy the bridge.
@@ -99,139 +226,67 @@ fn State.timetable_matches_stage(self, reader: Reader) -> Bool {
   stored_stage.read(reader)?.critical_beams == brief.critical_beams
 }
 
-pub State is saved_state.Stored {
-  keeps_members = true
+// Whether a change from one of these rows to the other loads the stage.
+fn is_load(old_row: Private<Stage>?, new_row: Private<Stage>?, reader: Reader) -> Bool {
+  old_row?.read(reader)?.loaded_at is none and new_row?.read(reader)?.loaded_at is not none
+}
 
-  fn rules(before: State, after: State, edit tx: Tx) {
-    State { bridges, stages, records } = after  // A new table won't compile until it's listed here.
+// Whether the rule holds of each stage that the change loads. A row that the team can't read might
+// be a load, so it fails.
+inline fn all_loads(
+  before: State,
+  after: State,
+  reader: Reader,
+  rule: fn((Text, Text), Stage) -> Bool,
+) -> Bool {
+  after.stages.all_changes(before.stages, (key, old_row, new_row) => {
+    stored = new_row else return true
+    new_stage = stored.read(reader) else return false
+    not is_load(old_row, new_row, reader) or rule(key, new_stage)
+  })
+}
 
-    only_own_bridge = bridges.all_changes(before.bridges, (team, _, _) => team == tx.user_id)
-      and bridges.all_new_values(before.bridges, row => row.owner, team => team == tx.user_id)
-    kept_only_own_bridge = tx.keeps_rule("a team can change only its own bridge", only_own_bridge)
-    proved require kept_only_own_bridge
+fn State.is_ready(self, key: (Text, Text), stage: Stage, reader: Reader, now: Moment) -> Bool {
+  (team, id) = key
+  stored = @bridges.get(team) else return false
+  bridge = stored.read(reader) else return false
+  readiness.is_ready(bridge, id, stage.critical_beams, now)
+}
 
-    only_own_stages = stages.all_changes(before.stages, ((team, _), _, _) => team == tx.user_id)
-      and stages.all_new_values(before.stages, row => row.owner, team => team == tx.user_id)
-    kept_only_own_stages = tx.keeps_rule("a team can change only its own stages", only_own_stages)
-    proved require kept_only_own_stages
+fn State.has_record(self, key: (Text, Text), stage: Stage, reader: Reader) -> Bool {
+  @records.get(key)?.read(reader)?.loaded_at == stage.loaded_at
+}
 
-    only_own_records = records.all_changes(before.records, ((team, _), _, _) => team == tx.user_id)
-      and records.all_new_values(before.records, row => row.owner, team => team == tx.user_id)
-    kept_only_own_records =
-      tx.keeps_rule("a team can change only its own records", only_own_records)
-    proved require kept_only_own_records
+fn unloads_only_what_is_on(before: State, after: State, reader: Reader, now: Moment) -> Bool {
+  after.stages.all_changes(before.stages, (_, old_row, new_row) => {
+    unloaded_at = new_row?.read(reader)?.unloaded_at else return true
+    old_row?.read(reader) is some(old_stage) and old_stage.is_on() and unloaded_at == now
+  })
+}
 
-    // Once a team's account and bridge are gone, its stages may be removed, each with its record.
-    has_left = not bridges.has(tx.user_id)
-      and tx.members.get(tx.user_id) is none
-      and stages.all_changes(before.stages, (key, _, row) => row is none and not records.has(key))
-      and records.all_changes(before.records, (key, _, row) => row is none and not stages.has(key))
-    if has_left { return }
-
-    reader = private_rows.read_as(tx.user_id)
-
-    remembers_interference = bridges.all_changes(before.bridges, (_, old_row, new_row) => {
-      was = old_row?.read(reader) else return true
-      now = new_row?.read(reader) else return true
-      now.survey.remembers(
-        was.survey,
-        address => was.has_sensor(address) and not now.has_sensor(address),
-      )
+// Whether the team's account and bridge are gone, and the change only removes stages, each with its
+// record.
+fn clears_removed_team(before: State, after: State, tx: Tx) -> Bool {
+  State { bridges, stages, records } = after
+  not bridges.has(tx.user_id)
+    and tx.members.get(tx.user_id) is none
+    and stages.all_changes(before.stages, (key, _, new_row) => {
+      new_row is none and not records.has(key)
     })
-
-    kept_remembers_interference =
-      tx.keeps_rule("interference is remembered until a sensor is deleted", remembers_interference)
-    proved require kept_remembers_interference
-
-    true_zeros_when_bare = bridges.all_changes(before.bridges, (team, old_row, new_row) => {
-      now = new_row?.read(reader) else return true
-      after.is_bare(team) or now.sensors.all((id, sensor) => {
-        not sensor.has_true_zero()
-          or old_row?.read(reader)?.sensors.get(id)?.has_true_zero() == true
-      })
+    and records.all_changes(before.records, (key, _, new_row) => {
+      new_row is none and not stages.has(key)
     })
+}
 
-    kept_true_zeros_when_bare =
-      tx.keeps_rule("a true zero is taken only on a bare bridge", true_zeros_when_bare)
-    proved require kept_true_zeros_when_bare
+fn only_unloads_loaded_stages(before: State, after: State, reader: Reader, now: Moment) -> Bool {
+  after.stages.all_changes(before.stages, (_, old_row, new_row) => {
+    old_stage = old_row?.read(reader) else return true
+    old_stage.loaded_at is none or new_row?.read(reader) == Stage { ..old_stage, unloaded_at: now }
+  })
+}
 
-    // A proof starts from any rows at all, so the rule is that a match is never lost.
-    planned_for_stage =
-      after.timetable_matches_stage(reader) or not before.timetable_matches_stage(reader)
-    kept_planned_for_stage =
-      tx.keeps_rule("the timetable is planned for its stage's critical beams", planned_for_stage)
-    proved require kept_planned_for_stage
-
-    loaded_when_ready = stages.all_changes(before.stages, ((team, id), old_row, row) => {
-      if old_row?.read(reader)?.loaded_at is not none { return true }
-      stored = row else return true
-      stage = stored.read(reader) else return false
-      if stage.loaded_at is none { return true }
-      stored_bridge = bridges.get(team) else return false
-      bridge = stored_bridge.read(reader) else return false
-      readiness.is_ready(bridge, id, stage.critical_beams, tx.now)
-    })
-
-    kept_loaded_when_ready =
-      tx.keeps_rule("a stage is loaded only while it's ready", loaded_when_ready)
-    proved require kept_loaded_when_ready
-
-    loaded_now = stages.all_changes(before.stages, (_, old_row, row) => {
-      if old_row?.read(reader)?.loaded_at is not none { return true }
-      loaded_at = row?.read(reader)?.loaded_at else return true
-      loaded_at == tx.now
-    })
-
-    kept_loaded_now = tx.keeps_rule("a load is dated when it's recorded", loaded_now)
-    proved require kept_loaded_now
-
-    unloaded_when_on = stages.all_changes(before.stages, (_, old_row, row) => {
-      unloaded_at = row?.read(reader)?.unloaded_at else return true
-      old_row?.read(reader) is some(was) and was.is_on() and unloaded_at == tx.now
-    })
-
-    kept_unloaded_when_on = tx.keeps_rule(
-      "an unloading is of a weight that's on, and is dated when it's recorded",
-      unloaded_when_on,
-    )
-    proved require kept_unloaded_when_on
-
-    loaded_is_final = stages.all_changes(before.stages, (_, old_row, row) => {
-      was = old_row?.read(reader) else return true
-      was.loaded_at is none or row?.read(reader) == Stage { ..was, unloaded_at: tx.now }
-    })
-
-    kept_loaded_is_final = tx.keeps_rule(
-      "a loaded stage is only ever unloaded, and is kept until its team leaves",
-      loaded_is_final,
-    )
-    proved require kept_loaded_is_final
-
-    load_has_record = stages.all_changes(before.stages, (key, old_row, row) => {
-      if old_row?.read(reader)?.loaded_at is not none { return true }
-      loaded_at = row?.read(reader)?.loaded_at else return true
-      records.get(key)?.read(reader)?.loaded_at == loaded_at
-    })
-
-    kept_load_has_record = tx.keeps_rule("each load is given a record", load_has_record)
-    proved require kept_load_has_record
-
-    record_is_final = records.all_changes(before.records, (key, old_row, _) => {
-      old_row is none
-        and before.stages.get(key)?.read(reader)?.loaded_at is none
-        and stages.get(key)?.read(reader)?.loaded_at is not none
-    })
-
-    kept_record_is_final = tx.keeps_rule(
-      "a record is made only by its load, and is kept until its team leaves",
-      record_is_final,
-    )
-    proved require kept_record_is_final
-
-    tx.guard_rule(
-      "a team has at most 10,000 stages",
-      stages.count_under(tx.user_id) <= 10_000,
-      message: "You have too many stages.",
-    )
-  }
+fn only_adds_records_of_loads(before: State, after: State, reader: Reader) -> Bool {
+  after.records.all_changes(before.records, (key, old_row, _) => {
+    old_row is none and is_load(before.stages.get(key), after.stages.get(key), reader)
+  })
 }
