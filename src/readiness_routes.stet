@@ -4,7 +4,7 @@ import server/http { Request, SignedIn }
 import server/verbs { Verbs }
 import ./access { Viewer }
 import ./bridge { Bridge }
-import ./readiness { Problem, Remedy }
+import ./readiness { needs, Problem }
 import ./readiness_rules as rules
 import ./sensor { Beam, SensorId }
 import ./stage { Stage }
@@ -43,11 +43,12 @@ pub data Report is Json {
   sensors: List<Trouble>,
 }
 
-// The sensors that need any of these remedies.
-fn needing(bridge: Bridge, remedies: [Remedy], now: Moment) -> List<SensorId> {
-  bridge.sensors.keys()
-    .filter(id => remedies.any(remedy => readiness.needs(bridge, id, remedy, now)))
-    .sorted()
+fn ids_where(bridge: Bridge, is_listed: fn(SensorId) -> Bool) -> List<SensorId> {
+  bridge.sensors.keys().filter(is_listed).sorted()
+}
+
+fn is_worth_zeroing(bridge: Bridge, id: SensorId, is_bare: Bool, now: Moment) -> Bool {
+  needs(bridge, id, :zero, now) or (is_bare and needs(bridge, id, :zero_when_bare, now))
 }
 
 fn uncovered(bridge: Bridge, beams: [Beam], now: Moment) -> List<Beam> {
@@ -111,7 +112,6 @@ fn report_on(bridge: Bridge, stage_id: Str, stage: Stage, is_bare: Bool, now: Mo
     troubles.push(Trouble { id, beam, critical: stage.critical_beams.has(beam), problems })
   }
 
-  zeroing: List<Remedy> = if is_bare { [:zero, :zero_when_bare] } else { [:zero] }
   Report {
     status: status_of(bridge, stage_id, stage, now),
     gateway_silent: bridge.is_gateway_silent(now),
@@ -119,9 +119,9 @@ fn report_on(bridge: Bridge, stage_id: Str, stage: Stage, is_bare: Bool, now: Mo
     on_old_timetable: readiness.on_old_timetable(bridge, now),
     needs_unloading: not is_bare
       and stage.critical_beams.any(beam => not readiness.has_true_zero(bridge, beam)),
-    needs_zeroing: needing(bridge, zeroing, now),
-    needs_replacement: needing(bridge, [:replace], now),
-    needs_new_timetable: needing(bridge, [:replan], now),
+    needs_zeroing: ids_where(bridge, id => is_worth_zeroing(bridge, id, is_bare, now)),
+    needs_replacement: ids_where(bridge, id => needs(bridge, id, :replace, now)),
+    needs_new_timetable: ids_where(bridge, id => needs(bridge, id, :replan, now)),
     sensors: troubles,
   }
 }
