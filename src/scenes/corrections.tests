@@ -263,6 +263,7 @@ test "whatever fails, a stage's beams and its timetable are corrected together" 
   with_server(() => {
     team = zeroed_team("ann", ["deck", "leg"])
     first = team.add_ready_stage(500, "first")
+    _ = team.add_stage(["deck"], 25, "second")
     timetable = team.gateway.get("/timetable").body
     reply = simulate(() => team.captain.patch(first, `{"critical_beams":["leg"],"weight_kg":50}`))
     if team.listed(0) == stage_json(first, "first", ["deck"], 500) {

@@ -32,7 +32,8 @@ test "a load is listed with the time that it happened, however often it's sent" 
 test "when loads race with a sensor's restart, the weight is recorded at most once" {
   with_server(() => {
     team = zeroed_team("ann", ["leg", "deck"], relayed)
-    stage = team.add_ready_stage()
+    stage = team.add_stage(["deck"])
+    team.prepare(stage, `{"slot_count":9}`)  // With a small frame, more orders are tried.
     statuses = simulate(only: [], () => tasks.map_index(3, i => {
       if i == 1 {
         return team.check_in([CheckIn { ..healthy(2, [1]), boot: 2 }]).status()
@@ -130,7 +131,10 @@ test "a weight stays on until its unloading can be saved" {
 test "whatever fails, a weight comes off exactly when its stage is unloaded" {
   with_server(() => {
     team = zeroed_team("ann", ["deck"])
-    stage = team.add_loaded_stage(100)
+    stage = team.add_stage(["deck"], 100)
+    for kg in [50, 25] { _ = team.add_stage(["deck"], kg) }
+    team.prepare(stage)
+    team.load(stage)
     reply = simulate(() => team.try_unload(stage))
     if team.status(stage) != "unloaded" {
       expect reply.end is not :status(204)
